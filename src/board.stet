@@ -1,0 +1,94 @@
+// The formboard, and the file that describes it. Pegs and channels are numbered in the file's
+// order.
+import graph
+import json { Json }
+import ./fill { Area }
+
+pub type Millimetres = Decimal(2)
+
+// 10 km either way keeps a channel's length within the u32 that a search takes as a cost.
+pub type Coordinate = Millimetres where -10_000_000 <= it <= 10_000_000
+
+// This is small enough that no list's wires can add up to more than an Int holds.
+pub type WireArea = Int where 1 <= it <= 1_000_000_000
+
+pub type Name = Text where not it.is_empty(), "can't be blank"
+
+pub data Peg is Json { name: Name, x: Coordinate, y: Coordinate }
+
+// A channel can be used in either direction. Like every length, its own is in hundredths of a
+// millimetre.
+pub data Channel { from: Size, to: Size, length: u32, capacity: Area }
+
+pub type Board {
+  pub readonly pegs: List<Peg>,
+  pub readonly channels: List<Channel>,
+  pub readonly network: graph.Network,  // Its nodes are the pegs, and its edges are the channels.
+  pub readonly gauges: Map<Text, WireArea>,
+  peg_numbers: Map<Text, Size>,
+}
+
+// A mistake in one of the input files.
+pub data InvalidInput { message: LogLine }
+
+data BoardFile is Json {
+  gauges: Map<Text, WireArea>,
+  pegs: List<Peg>,
+  channels: List<ChannelEntry>,
+}
+
+data ChannelEntry is Json { from: Text, to: Text, capacity: Area }
+
+pub fn Board.parse(text: Str) -> Board {
+  file = json.decode<BoardFile>(text) catch e { fail InvalidInput { message: e.text() } }
+  peg_numbers = number_pegs(file.pegs)
+  channels = resolve_channels(file, peg_numbers)
+  network = graph.Network.undirected(file.pegs.size, channels.map(c => (Int(c.from), Int(c.to))))
+    else fail InvalidInput { message: "there are more than 2^30 pegs or channels" }
+
+  Board { pegs: file.pegs, channels, network, gauges: file.gauges, peg_numbers }
+}
+
+fn number_pegs(pegs: [Peg]) -> Map<Text, Size> {
+  var numbers = Map<Text, Size>()
+  for number, peg in pegs {
+    if numbers.has(peg.name) {
+      fail InvalidInput { message: "peg {peg.name} is listed twice" }
+    }
+
+    numbers[peg.name] = number
+  }
+
+  numbers
+}
+
+fn resolve_channels(file: BoardFile, peg_numbers: Map<Text, Size>) -> List<Channel> {
+  var channels = List<Channel>(), joined = Set<(Int, Int)>()
+  for entry in file.channels {
+    from = peg_numbers.get(entry.from) else fail entry.invalid("there's no peg {entry.from}")
+    to = peg_numbers.get(entry.to) else fail entry.invalid("there's no peg {entry.to}")
+    length = distance(file.pegs[from], file.pegs[to])
+    if length == 0 { fail entry.invalid("its ends are in the same place") }
+
+    // A route is written as its pegs, which couldn't say which of two such channels it takes.
+    if not joined.add((min(from, to), max(from, to))) { fail entry.invalid("it's listed twice") }
+    channels.push(Channel { from, to, length, capacity: entry.capacity })
+  }
+
+  channels
+}
+
+fn ChannelEntry.invalid(self, reason: LogLine) -> InvalidInput {
+  InvalidInput { message: "the channel from {@from} to {@to}: {reason}" }
+}
+
+// The straight-line distance in hundredths of a millimetre, rounded down.
+fn distance(a: Peg, b: Peg) -> u32 {
+  across = a.x.units - b.x.units
+  down = a.y.units - b.y.units
+  u32((across * across + down * down).isqrt())
+}
+
+pub fn Board.find_peg(self, name: Str) -> Size? { @peg_numbers.get(name) }
+
+pub fn Board.straight_length(self, from: Size, to: Size) -> Int { distance(@pegs[from], @pegs[to]) }
