@@ -1,0 +1,61 @@
+// The wire list, and the groups that its wires form.
+import csv
+import ./board { Board, InvalidInput, Name, WireArea }
+import ./fill { Area }
+
+// `group` is a position in the list's groups, and `leg` is one in that group's legs.
+pub data Wire { name: Text, from: Size, to: Size, area: WireArea, group: Size, leg: Size }
+
+// All of a group's wires that join the same two pegs, either way round. They take one path.
+pub data Leg { from: Size, to: Size, area: Area }
+
+// Groups are what's routed and ripped up. A wire that names no group is one by itself.
+pub data Group { legs: List<Leg> }
+
+pub type WireList { pub readonly wires: List<Wire> = [], pub readonly groups: List<Group> = [] }
+
+data Row { wire: Name, from: Text, to: Text, gauge: Text, group: Text }
+Row is csv.Csv
+
+pub fn WireList.parse(text: Str, board: Board) -> WireList {
+  rows = csv.decode<Row>(text, ',', csv.RecordOptions { trim_cells: true }) catch e {
+    fail InvalidInput { message: "{e}" }
+  }
+
+  var list = WireList {}, names = Set<Text>(), group_numbers = Map<Text, Size>()
+  for row in rows {
+    if not names.add(row.wire) { fail row.invalid("it's listed twice") }
+    from = board.find_peg(row.from) else fail row.invalid("the board has no peg {row.from}")
+    to = board.find_peg(row.to) else fail row.invalid("the board has no peg {row.to}")
+    area = board.gauges.get(row.gauge) else fail row.invalid("the board has no gauge {row.gauge}")
+
+    group = group_numbers.get(row.group) else list.add_group()
+    if not row.group.is_empty() { group_numbers[row.group] = group }
+    leg = list.groups[group].add(from, to, area)
+    list.wires.push(Wire { name: row.wire, from, to, area, group, leg })
+  }
+
+  list
+}
+
+fn Row.invalid(self, reason: LogLine) -> InvalidInput {
+  InvalidInput { message: "wire {@wire}: {reason}" }
+}
+
+fn WireList.add_group(edit self) -> Size {
+  @groups.push(Group { legs: [] })
+  @groups.size - 1
+}
+
+// Adds a wire to the leg that has its ends, and returns that leg's position.
+fn Group.add(edit self, from: Size, to: Size, area: WireArea) -> Size {
+  if @legs.find_where(leg => leg.joins(from, to)) is some(position) {
+    @legs[position].area += area
+    return position
+  }
+
+  @legs.push(Leg { from, to, area })
+  @legs.size - 1
+}
+
+fn Leg.joins(self, a: Size, b: Size) -> Bool { (@from, @to) == (a, b) or (@from, @to) == (b, a) }
