@@ -1,0 +1,66 @@
+// The channels' fills, which all tasks share. Each channel has its own lock, and each function here
+// holds all the locks that it needs at once, so that nobody sees half a route.
+import ./board { Board }
+import ./fill { Area, Fill }
+
+// The cross-section that a group needs in each channel that it uses.
+pub type Loads = Map<Size, Area>
+
+// Other modules provide this with `empty_segments`, and use it through the functions below.
+pub port Segments {
+  room(channel: Int) readonly -> Area
+  fill(channel: Int) readonly -> Fill
+  add(channel: Int, group: Int, area: Area) -> Bool
+  remove(channel: Int, group: Int)
+}
+
+pub locked type Segment { contents: Fill }
+
+pub Segment is Segments {
+  fn room(self, _channel: Int) -> Area { @contents.room() }
+  fn fill(self, _channel: Int) -> Fill { @contents }
+  fn add(edit self, _channel: Int, group: Int, area: Area) -> Bool { @contents.add(group, area) }
+  fn remove(edit self, _channel: Int, group: Int) { @contents.remove(group) }
+}
+
+pub fn empty_segments(board: Board) -> List<Segment> {
+  board.channels.map(channel => Segment { contents: Fill.new(channel.capacity) })
+}
+
+// Claims all of the loads for a group. If any doesn't fit, it claims none and returns false.
+pub fn reserve(group: Size, loads: Loads) -> Bool {
+  channels = channels_of(loads)
+  atomic Segments[..channels] {
+    // An atomic block undoes nothing, so every channel is tested before the first is changed.
+    if loads.any((channel, area) => area > Segments.room(channel)) { return false }
+    for channel, area in loads {
+      if not Segments.add(channel, group, area) { panic("a channel lost room while it was locked") }
+    }
+  }
+
+  true
+}
+
+// Frees all that `reserve` claimed for these loads.
+pub fn release(group: Size, loads: Loads) {
+  channels = channels_of(loads)
+  atomic Segments[..channels] {
+    for channel in channels { Segments.remove(channel, group) }
+  }
+}
+
+// Returns every channel's spare room, all at one moment.
+pub fn rooms(board: Board) -> List<Area> {
+  atomic Segments {
+    List.filled_by(board.channels.size, channel => Segments.room(channel))
+  }
+}
+
+// Returns every channel's fill, all at one moment.
+pub fn fills(board: Board) -> List<Fill> {
+  atomic Segments {
+    List.filled_by(board.channels.size, channel => Segments.fill(channel))
+  }
+}
+
+fn channels_of(loads: Loads) -> List<Int> { loads.map((channel, _) => Int(channel)) }
