@@ -25,3 +25,33 @@ fn peg_entry(name: Str) -> Text {
 pub fn board_of(channels: [Text]) -> Board {
   Board.parse(board_file(channels)) catch e { panic("a bad sample board: {e.message}") }
 }
+
+// The channels of a board with three rows of three pegs, and two diagonals.
+pub const grid_channels: List<Text> = [
+  "a0 b0", "b0 c0", "a1 b1", "b1 c1", "a2 b2", "b2 c2", "a0 a1", "a1 a2", "b0 b1", "b1 b2", "c0 c1",
+  "c1 c2", "a0 b1", "b0 c2",
+]
+
+pub type GridPeg = Int where 0 <= it < 9
+pub type SmallCapacity = Int where 0 <= it <= 9
+pub type GridCapacities = [SmallCapacity; 14]
+
+pub fn grid_of(capacities: GridCapacities) -> Board {
+  board_of(List.filled_by(14, i => "{grid_channels[i]} {capacities[i]}"))
+}
+
+// The length of a shortest way between two pegs over the open channels, worked out the slow way.
+pub fn least_length(board: Board, from: Size, to: Size, is_open: fn(Size) -> Bool) -> Int? {
+  var lengths = Map<Size, Int>.of_pairs([(from, 0)])
+  for _ in 0..board.pegs.size {
+    for number, channel in board.channels {
+      if not is_open(number) { continue }
+      for (a, b) in [(channel.from, channel.to), (channel.to, channel.from)] {
+        length = (lengths.get(a) else continue) + Int(channel.length)
+        lengths[b] = min(length, lengths.get(b) else length)
+      }
+    }
+  }
+
+  lengths.get(to)
+}
