@@ -1,5 +1,6 @@
-// Boards for the tests.
+// Boards and wire lists for the tests.
 import ./board { Board }
+import ./wires { WireList }
 
 // Returns a board file. Each channel is written as in "a0 b0 10", which joins those pegs and has a
 // capacity of 10. A peg's letter is its column and its digit is its row, and they're 10 mm apart.
@@ -26,6 +27,13 @@ pub fn board_of(channels: [Text]) -> Board {
   Board.parse(board_file(channels)) catch e { panic("a bad sample board: {e.message}") }
 }
 
+// Returns a wire list. Each wire is written as its row, as in "w,a0,b0,3,group".
+pub fn wire_file(rows: [Text]) -> Text { "wire,from,to,gauge,group\n{rows.join("\n")}" }
+
+pub fn wires_of(board: Board, rows: [Text]) -> WireList {
+  WireList.parse(wire_file(rows), board) catch e { panic("a bad sample list: {e.message}") }
+}
+
 // The channels of a board with three rows of three pegs, and two diagonals.
 pub const grid_channels: List<Text> = [
   "a0 b0", "b0 c0", "a1 b1", "b1 c1", "a2 b2", "b2 c2", "a0 a1", "a1 a2", "b0 b1", "b1 b2", "c0 c1",
@@ -38,6 +46,19 @@ pub type GridCapacities = [SmallCapacity; 14]
 
 pub fn grid_of(capacities: GridCapacities) -> Board {
   board_of(List.filled_by(14, i => "{grid_channels[i]} {capacities[i]}"))
+}
+
+pub type SmallGauge = Int where 1 <= it <= 4
+pub type SmallGroup = alone | red | blue
+pub data GridWire { from: GridPeg, to: GridPeg, gauge: SmallGauge, group: SmallGroup }
+pub type GridWires = List<GridWire> where it.size <= 8
+
+pub fn grid_wires_of(board: Board, wires: [GridWire]) -> WireList {
+  wires_of(board, List.filled_by(wires.size, i => {
+    wire = wires[i]
+    group = if wire.group is :alone { "" } else { wire.group.name }
+    "w{i},{board.pegs[wire.from].name},{board.pegs[wire.to].name},{wire.gauge},{group}"
+  }))
 }
 
 // The length of a shortest way between two pegs over the open channels, worked out the slow way.

@@ -1,0 +1,77 @@
+import ./samples {
+  GridCapacities, GridPeg, GridWires, board_of, grid_of, grid_wires_of, least_length, wires_of,
+}
+import ./wires { Leg }
+
+// Plans the list's first group on the empty board.
+fn attempt(board: Board, rows: [Text]) -> Attempt {
+  plan_group(
+    board,
+    wires_of(board, rows).groups[0],
+    board.channels.map(channel => channel.capacity),
+  )
+}
+
+fn routes(board: Board, rows: [Text]) -> List<Text> {
+  :fits(plan) = attempt(board, rows) else return []
+  plan.routes.map(route => route.pegs.map(peg => board.pegs[peg].name).join(" "))
+}
+
+test "a pair goes around a channel that only one of them would fit in" {
+  board = board_of(["a0 b0 3", "a0 a1 4", "a1 b0 4"])
+  expect routes(board, ["w,a0,b0,2,g"]) == ["a0 b0"]
+  expect routes(board, ["w,a0,b0,2,g", "x,b0,a0,2,g"]) == ["a0 a1 b0"]
+}
+
+// Two long rails, joined at both ends.
+fn rails(top: Int, bottom: Int) -> Board {
+  board_of(["a0 f0 {top}", "a1 f1 {bottom}", "a0 a1 3", "f0 f1 3"])
+}
+
+const one_on_each_rail: List<Text> = ["w,a0,f0,2,g", "x,a1,f1,3,g"]
+
+test "wires with different ends share a trunk, and a branch only needs room for its own" {
+  expect routes(rails(5, 9), one_on_each_rail) == ["a0 f0", "a1 a0 f0 f1"]
+}
+
+test "a trunk that's too tight moves as a whole" {
+  expect routes(rails(4, 9), one_on_each_rail) == ["a0 a1 f1 f0", "a1 f1"]
+}
+
+test "a group that fits in no trunk is blocked by what it needed there" {
+  expect attempt(rails(4, 4), one_on_each_rail)
+    == :blocked([Blocker { channel: 0, needed: 5 }, Blocker { channel: 1, needed: 5 }])
+}
+
+test "one leg takes a shortest path that has room, if there's any" (
+  rooms: GridCapacities,
+  from: GridPeg,
+  to: GridPeg,
+) {
+  board = grid_of(rooms)
+  least = least_length(board, from, to, channel => rooms[channel] >= 3)
+  group = Group { legs: [Leg { from, to, area: 3 }] }
+  match plan_group(board, group, board.channels.map(channel => channel.capacity)) {
+    :fits(plan) => expect least == plan.routes[0].channels.sum(c => Int(board.channels[c].length))
+    :blocked(_) => expect least is none
+  }
+}
+
+test "a group's channels form no loop, and its blockers lack room" (
+  rooms: GridCapacities,
+  wires: GridWires,
+) {
+  board = grid_of(rooms)
+  for group in grid_wires_of(board, wires).groups {
+    match plan_group(board, group, board.channels.map(channel => channel.capacity)) {
+      :fits(plan) => for cut, _ in plan.loads {
+        ends = board.channels[cut]
+        expect least_length(board, ends.from, ends.to, c => c != cut and plan.loads.has(c)) is none
+      }
+      :blocked(blockers) => {
+        expect blockers.size > 0
+        expect blockers.all(blocker => blocker.needed > rooms[blocker.channel])
+      }
+    }
+  }
+}
