@@ -1,0 +1,70 @@
+import ./reservations { Segments, empty_segments }
+import ./samples { GridCapacities, GridWires, board_of, grid_of, grid_wires_of, wires_of }
+
+// Whether each channel holds no more than the board file allows.
+fn is_within_capacity(board: Board) -> Bool {
+  fills = reservations.fills(board)
+  for number, channel in board.channels {
+    if fills[number].shares.values().sum() > channel.capacity { return false }
+  }
+
+  true
+}
+
+// Whether each group holds either nothing, or channels that join the ends of all its legs.
+fn has_no_half_route(board: Board, groups: [Group]) -> Bool {
+  fills = reservations.fills(board)
+  for number, group in groups {
+    if not fills.any(fill => fill.shares.has(number)) { continue }
+    for leg in group.legs {
+      length = samples.least_length(board, leg.from, leg.to, channel => {
+        fills[channel].share_of(number) >= leg.area
+      })
+
+      if length is none { return false }
+    }
+  }
+
+  true
+}
+
+// Routes the groups, and checks the rules after every step of every task.
+fn route_watched(board: Board, groups: [Group]) -> Layout {
+  with Segments = empty_segments(board) {
+    always(
+      () => is_within_capacity(board) and has_no_half_route(board, groups),
+      () => route_all(board, groups),
+    )
+  }
+}
+
+fn routed_count(layout: Layout) -> Int { layout.attempts.count(attempt => attempt is :fits(_)) }
+
+test "tasks that race for the same channels fill both ways, and no more" {
+  board = board_of(["a0 b0 4", "b0 c0 4", "a0 b1 2", "b1 c0 2"])
+  list = wires_of(board, ["w,a0,c0,2,", "x,c0,a0,2,", "y,a0,c0,2,", "z,c0,a0,2,"])
+  simulate(only: [], () => {
+    layout = route_watched(board, list.groups)
+    expect routed_count(layout) == 3
+    expect layout.fills.map(fill => fill.used) == [4, 4, 2, 2]
+  })
+}
+
+test "the channels hold just the routed groups, and blockers still lack room at the end" (
+  capacities: GridCapacities,
+  wires: GridWires,
+) {
+  board = grid_of(capacities)
+  layout = route_watched(board, grid_wires_of(board, wires).groups)
+  for number, attempt in layout.attempts {
+    match attempt {
+      :fits(plan) => for channel, fill in layout.fills {
+        expect fill.shares.get(number) == plan.loads.get(channel)
+      }
+      :blocked(blockers) => {
+        expect not layout.fills.any(fill => fill.shares.has(number))
+        expect blockers.all(blocker => blocker.needed > layout.fills[blocker.channel].room())
+      }
+    }
+  }
+}
