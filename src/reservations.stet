@@ -24,6 +24,8 @@ pub Segment is Segments {
 }
 
 pub fn empty_segments(board: Board) -> List<Segment> {
+  // An empty list can't provide a port. No channel's number ever names this stand-in.
+  if board.channels.is_empty() { return [Segment { contents: Fill.new(0) }] }
   board.channels.map(channel => Segment { contents: Fill.new(channel.capacity) })
 }
 

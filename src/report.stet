@@ -1,0 +1,80 @@
+// What the tool writes: how each wire ended up, and how full each channel is.
+import json { Json }
+import ./board { Board }
+import ./planning { Blocker }
+import ./router { Layout }
+import ./wires { Wire, WireList }
+
+pub data Report { wires: List<WireEntry>, channels: List<ChannelEntry> }
+pub type WireEntry = routed(Routed) | unrouted(Unrouted)
+pub data Routed { wire: Text, pegs: List<Text> }
+pub data Unrouted { wire: Text, reason: Reason, blocked_by: List<BlockerEntry> }
+pub type Reason = no_room | not_connected
+pub data BlockerEntry { from: Text, to: Text, needed: Int, room: Int }
+pub data ChannelEntry { from: Text, to: Text, fill: Int, capacity: Int }
+
+pub Report is Json
+pub WireEntry is Json { tag = :member("status") }
+ChannelEntry is Json
+
+pub fn Report.of(board: Board, list: WireList, layout: Layout) -> Report {
+  // Every wire of the list is reported, once and in order, as routed or unrouted.
+  claim result.wires.size == list.wires.size
+  claim every i in 0..list.wires.size { result.wires[i].name() == list.wires[i].name }
+
+  wires = list.wires.map(wire => wire_entry(board, layout, wire))
+  channels = List.filled_by(board.channels.size, channel => channel_entry(board, layout, channel))
+  Report { wires, channels }
+}
+
+pub fn WireEntry.name(self) -> Str {
+  match self {
+    :routed(routed) => routed.wire
+    :unrouted(unrouted) => unrouted.wire
+  }
+}
+
+fn wire_entry(board: Board, layout: Layout, wire: Wire) -> WireEntry {
+  match layout.attempts[wire.group] {
+    :fits(plan) => {
+      route = plan.routes[wire.leg]
+      var pegs = route.pegs.map(peg => Text(board.pegs[peg].name))
+      if route.pegs[0] != wire.from { pegs.reverse() }
+      :routed(Routed { wire: wire.name, pegs })
+    }
+    :blocked(blockers) => :unrouted(Unrouted {
+      wire: wire.name,
+      reason: if blockers.is_empty() { :not_connected } else { :no_room },
+      blocked_by: blockers.map(blocker => blocker_entry(board, layout, blocker)),
+    })
+  }
+}
+
+fn blocker_entry(board: Board, layout: Layout, blocker: Blocker) -> BlockerEntry {
+  entry = channel_entry(board, layout, blocker.channel)
+  BlockerEntry {
+    from: entry.from,
+    to: entry.to,
+    needed: blocker.needed,
+    room: entry.capacity - entry.fill,
+  }
+}
+
+fn channel_entry(board: Board, layout: Layout, number: Size) -> ChannelEntry {
+  channel = board.channels[number]
+  ChannelEntry {
+    from: board.pegs[channel.from].name,
+    to: board.pegs[channel.to].name,
+    fill: layout.fills[number].used,
+    capacity: channel.capacity,
+  }
+}
+
+pub fn Report.unrouted_count(self) -> Int { @wires.count(entry => entry is :unrouted(_)) }
+
+// JSON with a line for each wire and each channel, so that people can read and search it too.
+pub fn Report.to_json(self) -> Text {
+  wires = @wires.map(entry => "\n  {json.encode(entry)}").join(",")
+  channels = @channels.map(entry => "\n  {json.encode(entry)}").join(",")
+  "\{\"wires\":[{wires}\n],\"channels\":[{channels}\n]}\n"
+}
