@@ -1,0 +1,83 @@
+// Chooses which groups to rip up so that a blocked one can get through. Nothing is freed here.
+import ./board { Board }
+import ./fill { Area, Fill }
+import ./planning { Attempt, Plan }
+import ./search { Route }
+import ./wires { Group }
+
+// A group that's on the board, and could be ripped up.
+pub data Candidate { group: Size, plan: Plan }
+
+// How far a route runs beyond the straight line between its ends.
+fn detour(board: Board, route: Route) -> Int {
+  length = route.channels.sum(channel => Int(board.channels[channel].length))
+  length - board.straight_length(route.pegs[0], route.pegs[route.pegs.size - 1])
+}
+
+fn longest_detour(board: Board, plan: Plan) -> Int {
+  plan.routes.map(route => detour(board, route)).max() else panic("a group has a wire")
+}
+
+// Returns the routed groups, with the one that has the longest detour first.
+pub fn rank(board: Board, attempts: [Attempt]) -> List<Candidate> {
+  var candidates = List<Candidate>()
+  for group, attempt in attempts {
+    if attempt is :fits(plan) { candidates.push(Candidate { group, plan }) }
+  }
+
+  candidates.sort_by_int(candidate => -longest_detour(board, candidate.plan))
+  candidates
+}
+
+// Goes down the ranking only as far as it takes to open a way for the blocked group, and returns
+// the groups up to there that are in that way. The list is empty if ripping up can't help.
+pub fn choose_victims(
+  board: Board,
+  blocked: Group,
+  fills: [Fill],
+  ranked: [Candidate],
+) -> List<Size> {
+  :fits(on_empty_board) =
+    planning.plan_group(board, blocked, rooms_without(fills, ranked)) else return []
+
+  var too_few = 0, enough = ranked.size, plan = on_empty_board
+  while enough - too_few > 1 {
+    count = (too_few + enough) / 2
+    match planning.plan_group(board, blocked, rooms_without(fills, ranked[..count])) {
+      :fits(found) => {
+        enough = count
+        plan = found
+      }
+      :blocked(_) => too_few = count
+    }
+  }
+
+  in_the_way(plan, fills, ranked[..enough])
+}
+
+// The room that each channel would have if these groups were lifted off the board.
+fn rooms_without(fills: [Fill], lifted: [Candidate]) -> List<Area> {
+  var rooms = fills.map(fill => fill.room())
+  for candidate in lifted {
+    for channel, area in candidate.plan.loads { rooms[channel] += area }
+  }
+
+  rooms
+}
+
+// Lays the plan, puts back each lifted group that still fits, shortest detour first, and returns
+// the rest.
+fn in_the_way(plan: Plan, fills: [Fill], lifted: [Candidate]) -> List<Size> {
+  var rooms = rooms_without(fills, lifted), victims = List<Size>()
+  for channel, area in plan.loads { rooms[channel] -= area }
+  for candidate in reverse lifted {
+    loads = candidate.plan.loads
+    if loads.all((channel, area) => area <= rooms[channel]) {
+      for channel, area in loads { rooms[channel] -= area }
+    } else {
+      victims.push(candidate.group)
+    }
+  }
+
+  victims
+}

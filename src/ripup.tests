@@ -1,0 +1,56 @@
+import ./samples { GridCapacities, GridWires, board_of, grid_of, grid_wires_of, wires_of }
+
+// Lays the groups one after another, and returns the attempts and the fills.
+fn lay(board: Board, groups: [Group]) -> (List<Attempt>, List<Fill>) {
+  var attempts = List<Attempt>(), fills = board.channels.map(channel => Fill.new(channel.capacity))
+  for number, group in groups {
+    attempt = planning.plan_group(board, group, fills.map(fill => fill.room()))
+    if attempt is :fits(plan) {
+      for channel, area in plan.loads { expect fills[channel].add(number, area) }
+    }
+
+    attempts.push(attempt)
+  }
+
+  (attempts, fills)
+}
+
+// The channel from b0 to c0 is shared by a straight wire (0), one with a short detour (1) and one
+// with a long one (2). Wire 3 has the longest detour of all, but runs elsewhere.
+fn victims_for(gauge: Int) -> List<Size> {
+  board = board_of(["a0 b0 9", "b0 c0 6", "c0 z0 9", "c0 c1 9", "c0 b3 9", "e1 e9 9", "e9 f1 9"])
+  list =
+    wires_of(board, ["w,a0,z0,2,", "x,b0,c1,2,", "y,b0,b3,2,", "z,e1,f1,2,", "new,b0,c0,{gauge},"])
+  (attempts, fills) = lay(board, list.groups)
+  ranked = rank(board, attempts)
+  expect ranked.map(candidate => candidate.group) == [3, 2, 1, 0]
+  choose_victims(board, list.groups[4], fills, ranked).sorted()
+}
+
+test "the longest detours in the way are ripped up, and only as many as it takes" {
+  expect victims_for(2) == [2]
+  expect victims_for(3) == [1, 2]
+  expect victims_for(6) == [0, 1, 2]
+}
+
+test "nothing is ripped up for a wire that wouldn't fit on the empty board" {
+  expect victims_for(7).is_empty()
+}
+
+test "ripping up the victims lets a blocked leg through" (
+  capacities: GridCapacities,
+  wires: GridWires,
+) {
+  board = grid_of(capacities)
+  groups = grid_wires_of(board, wires).groups
+  (attempts, fills) = lay(board, groups)
+  for number, group in groups {
+    // Several legs are planned greedily, so for those, more room doesn't always mean a plan.
+    if attempts[number] is :fits(_) or group.legs.size > 1 { continue }
+    victims = choose_victims(board, group, fills, rank(board, attempts))
+    rooms = fills.map(fill => Area(fill.room() + victims.sum(victim => fill.share_of(victim))))
+    leg = group.legs[0]
+    expect (planning.plan_group(board, group, rooms) is :fits(_))
+      == (samples.least_length(board, leg.from, leg.to, c => capacities[c] >= leg.area) is not none)
+  }
+}
