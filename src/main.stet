@@ -12,12 +12,15 @@ type Count = Int where it >= 1
 
 // Routes a list of wires through a formboard's channels, and prints the result as JSON.
 data Options {
-  board: cli.File,  // the pegs, channels and gauges, as JSON
-  wires: cli.File,  // the wire list, as CSV
-  tasks: Count?,    // route at most N groups at once (default: one for each core)
+  board: cli.File,     // the pegs, channels and gauges, as JSON
+  wires: cli.File,     // the wire list, as CSV
+  rounds: Count = 20,  // route at most N times, ripping up between them
+  tasks: Count?,       // route at most N groups at once (default: one for each core)
 }
 
-Options is cli.Cli { board as "BOARD", wires as "WIRES", tasks as "--tasks N" }
+Options is cli.Cli {
+  board as "BOARD", wires as "WIRES", rounds as "--rounds N", tasks as "--tasks N"
+}
 
 table ExitCode  | number: u8 {
   all_routed    | 0
@@ -36,7 +39,7 @@ fn route(options: Options) -> Report {
   list = parse_file(options.wires, text => WireList.parse(text, board))
   if options.tasks is some(limit) { cores.at_most(limit) }
   layout = with Segments = reservations.empty_segments(board) {
-    router.route_all(board, list.groups)
+    router.route_all(board, list, options.rounds)
   }
 
   Report.of(board, list, layout)

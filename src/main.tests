@@ -46,6 +46,15 @@ test "it says why it gave up on a wire, and exits with 1" with scenarios {
   })
 }
 
+test "the first round rips nothing up, and the second does" with scenarios {
+  with_files(["a0 b0 3", "a0 a1 2", "a1 b0 2"], ["thin,a0,b0,2,", "thick,a0,b0,3,"], () => {
+    expect run_command("board wires --tasks 1 --rounds 1").stderr
+      == "formboard: 1 routed, 1 unrouted\n"
+    run = run_command("board wires --tasks 1 --rounds 2")
+    expect run.exit_code == 0 and run.stdout.contains(`"wire":"thin","pegs":["a0","a1","b0"]`)
+  })
+}
+
 test "an empty board and an empty list give an empty report" with scenarios {
   with_files([], [], () => {
     run = run_command("board wires")
@@ -65,6 +74,7 @@ test "a mistake names its file, and exits with 2" with scenarios {
       == CommandResult { exit_code: 2, stderr: "formboard: \"x\": no such file or folder\n" }
     expect run_command("wires board").exit_code == 2
     expect run_command("board wires --tasks 0").stderr.contains("--tasks")
+    expect run_command("board wires --rounds 0").stderr.contains("--rounds")
   })
 }
 

@@ -1,20 +1,67 @@
-// Routes all the groups, on several cores at once.
+// Routes all the groups, on several cores at once, and rips some up for those that are blocked.
 import cores
 import ./board { Board }
 import ./fill { Fill }
 import ./planning { Attempt }
 import ./reservations
-import ./wires { Group }
+import ./ripup
+import ./wires { Group, WireList }
 
-// How things stand while no task is working, with an attempt for each group and a fill for each
-// channel.
+// How things stand between rounds, with an attempt for each group and a fill for each channel.
 pub data Layout { attempts: List<Attempt>, fills: List<Fill> }
 
-// The caller provides `Segments`, with nothing claimed yet.
-pub fn route_all(board: Board, groups: [Group]) -> Layout {
-  numbers = List.filled_by(groups.size, number => Size(number))
-  attempts = cores.map(numbers, number => route_group(board, number, groups[number]))
-  Layout { attempts, fills: reservations.fills(board) }
+// Returns the first layout that routed the most wires, since a round can make things worse. The
+// caller provides `Segments`, with nothing claimed yet.
+pub fn route_all(board: Board, list: WireList, max_rounds: Int) -> Layout {
+  require max_rounds >= 1
+
+  numbers = List.filled_by(list.groups.size, number => Size(number))
+  attempts = route_groups(board, list.groups, numbers)
+  var layout = Layout { attempts, fills: reservations.fills(board) }
+  var best = layout
+  for _ in 1..max_rounds {
+    blocked = numbers.filter(number => layout.attempts[number] is :blocked(_))
+    victims = choose_victims(board, list.groups, layout, blocked)
+    if victims.is_empty() { break }
+    layout.reroute(board, list.groups, blocked, victims)
+    if layout.routed_count(list) > best.routed_count(list) { best = layout }
+  }
+
+  best
+}
+
+fn Layout.routed_count(self, list: WireList) -> Int {
+  list.wires.count(wire => @attempts[wire.group] is :fits(_))
+}
+
+// Two blocked groups may count on the same victim's room. One of them then waits for a later round.
+fn choose_victims(board: Board, groups: [Group], layout: Layout, blocked: [Size]) -> List<Size> {
+  ranked = ripup.rank(board, layout.attempts)
+  choices = cores.map(blocked, number => {
+    ripup.choose_victims(board, groups[number], layout.fills, ranked)
+  })
+
+  Set.of(choices.flatten()).keys()
+}
+
+// Everything is freed before anything is routed. So channels only get fuller after a group is
+// blocked, and its blockers still lack room when the round ends.
+fn Layout.reroute(edit self, board: Board, groups: [Group], blocked: [Size], victims: [Size]) {
+  for victim in victims {
+    :fits(plan) = @attempts[victim] else panic("only a routed group is ripped up")
+    reservations.release(victim, plan.loads)
+  }
+
+  // The blocked groups go first, or the victims would just take their old routes back.
+  for batch in [blocked, victims] {
+    for i, attempt in route_groups(board, groups, batch) { @attempts[batch[i]] = attempt }
+  }
+
+  @fills = reservations.fills(board)
+}
+
+fn route_groups(board: Board, groups: [Group], numbers: [Size]) -> List<Attempt> {
+  cores.map(numbers, number => route_group(board, number, groups[number]))
 }
 
 // Searches with no lock held, so another task may claim the room first, and then it searches again.

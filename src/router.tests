@@ -29,25 +29,47 @@ fn has_no_half_route(board: Board, groups: [Group]) -> Bool {
 }
 
 // Routes the groups, and checks the rules after every step of every task.
-fn route_watched(board: Board, groups: [Group]) -> Layout {
+fn route_watched(board: Board, list: WireList, max_rounds: Int = 3) -> Layout {
   with Segments = empty_segments(board) {
     always(
-      () => is_within_capacity(board) and has_no_half_route(board, groups),
-      () => route_all(board, groups),
+      () => is_within_capacity(board) and has_no_half_route(board, list.groups),
+      () => route_all(board, list, max_rounds),
     )
   }
 }
-
-fn routed_count(layout: Layout) -> Int { layout.attempts.count(attempt => attempt is :fits(_)) }
 
 test "tasks that race for the same channels fill both ways, and no more" {
   board = board_of(["a0 b0 4", "b0 c0 4", "a0 b1 2", "b1 c0 2"])
   list = wires_of(board, ["w,a0,c0,2,", "x,c0,a0,2,", "y,a0,c0,2,", "z,c0,a0,2,"])
   simulate(only: [], () => {
-    layout = route_watched(board, list.groups)
-    expect routed_count(layout) == 3
+    layout = route_watched(board, list)
+    expect layout.routed_count(list) == 3
     expect layout.fills.map(fill => fill.used) == [4, 4, 2, 2]
   })
+}
+
+test "whoever gets there first, a thin wire makes way for one that has no other route" {
+  board = board_of(["a0 b0 3", "b0 c0 3", "a0 b1 2", "b1 c0 2"])
+  list = wires_of(board, ["thin,a0,c0,2,", "thick,a0,c0,3,"])
+  simulate(only: [], () => {
+    expect route_watched(board, list, 2).fills.map(fill => fill.used) == [3, 3, 2, 2]
+  })
+}
+
+test "when a pair and a single wire keep ripping each other up, the pair is kept" {
+  board = board_of(["a0 b0 4", "b0 c0 4"])
+  list = wires_of(board, ["w,a0,c0,2,pair", "x,a0,c0,2,pair", "y,a0,c0,3,"])
+  max_rounds = each(2, 3)
+  simulate(only: [], () => {
+    layout = route_watched(board, list, max_rounds)
+    expect layout.routed_count(list) == 2 and layout.fills.map(fill => fill.used) == [4, 4]
+  })
+}
+
+test "it stops early if ripping up can't help" {
+  board = board_of(["a0 b0 4"])
+  list = wires_of(board, ["w,a0,b0,1,", "x,a0,b0,5,"])
+  expect route_watched(board, list, Int.max_value()).routed_count(list) == 1
 }
 
 test "the channels hold just the routed groups, and blockers still lack room at the end" (
@@ -55,7 +77,7 @@ test "the channels hold just the routed groups, and blockers still lack room at 
   wires: GridWires,
 ) {
   board = grid_of(capacities)
-  layout = route_watched(board, grid_wires_of(board, wires).groups)
+  layout = route_watched(board, grid_wires_of(board, wires))
   for number, attempt in layout.attempts {
     match attempt {
       :fits(plan) => for channel, fill in layout.fills {
