@@ -38,17 +38,11 @@ pub fn plan_group(board: Board, group: Group, rooms: [Area]) -> Attempt {
 fn lay_legs(board: Board, group: Group, rooms: [Area], too_tight: Loads) -> Attempt {
   var plan = Plan { routes: [], loads: Map() }
   for leg in group.legs {
-    outcome = search.cheapest_route(board, leg.from, leg.to, channel => {
-      if plan.loads.has(channel) {
-        0
-      } else if leg.area <= rooms[channel] and not too_tight.has(channel) {
-        board.channels[channel].length
-      } else {
-        none
-      }
-    })
+    var costs = costs_for(board, leg.area, rooms)
+    for channel, _ in too_tight { costs[channel] = none }
+    for channel, _ in plan.loads { costs[channel] = 0 }
 
-    match outcome {
+    match search.cheapest_route(board, leg.from, leg.to, costs) {
       :found(route) => {
         for channel in route.channels { plan.loads.get_or_insert(channel, 0) += leg.area }
         plan.routes.push(route)
@@ -60,4 +54,11 @@ fn lay_legs(board: Board, group: Group, rooms: [Area], too_tight: Loads) -> Atte
   }
 
   :fits(plan)
+}
+
+// A channel costs its length if it has room for `area`, and is closed otherwise.
+fn costs_for(board: Board, area: Area, rooms: [Area]) -> List<u32?> {
+  List<u32?>.filled_by(rooms.size, channel => {
+    if area <= rooms[channel] { board.channels[channel].length } else { none }
+  })
 }

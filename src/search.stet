@@ -9,16 +9,18 @@ pub data Route { pegs: List<Size>, channels: List<Size> }
 // spare. It's empty if no channels join the pegs at all.
 pub type Outcome = found(Route) | walled_off(List<Size>)
 
-// `cost` returns what it costs to use a channel, or none if the channel is closed.
-pub fn cheapest_route(board: Board, from: Size, to: Size, cost: fn(Size) -> u32?) -> Outcome {
+// `costs` has what it costs to use each channel, or none if the channel is closed.
+pub fn cheapest_route(board: Board, from: Size, to: Size, costs: [u32?]) -> Outcome {
   var search = graph.Search.new(board.pegs.size)
+
+  // allow(slow-guard): the list has one item.
   search.start([graph.Step { to: from, cost: 0 }])
   while search.next() is some((peg, _)) and peg != to {
     neighbors = board.network.successors(peg)
     for i, channel in board.network.out_edges(peg) {
       _ = search.relax(graph.Step {
         to: neighbors[i],
-        cost: cost(channel) else continue,
+        cost: costs[channel] else continue,
         edge: channel,
       })
     }
@@ -35,6 +37,8 @@ pub fn cheapest_route(board: Board, from: Size, to: Size, cost: fn(Size) -> u32?
 // That leaves out any that only lead to a dead end, since opening those wouldn't help.
 fn wall(board: Board, reached: graph.ShortestPaths, to: Size) -> List<Size> {
   is_near = List.filled_by(board.pegs.size, peg => reached.cost(peg) is not none)
+
+  // allow(slow-guard): the list has one item.
   is_far = board.network.graph.reached_along([to], (_, peg) => not is_near[peg])
 
   var channels = List<Size>()

@@ -4,9 +4,11 @@ import ./samples { GridCapacities, GridPeg, board_of, grid_of, least_length }
 fn is_open(board: Board, channel: Size) -> Bool { board.channels[channel].capacity >= 3 }
 
 fn find(board: Board, from: Size, to: Size) -> Outcome {
-  cheapest_route(board, from, to, channel => {
+  costs = List<u32?>.filled_by(board.channels.size, channel => {
     if is_open(board, channel) { board.channels[channel].length } else { none }
   })
+
+  cheapest_route(board, from, to, costs)
 }
 
 test "the shortest route may not have the fewest channels" {
