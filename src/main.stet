@@ -2,6 +2,7 @@
 import cli
 import cores
 import io
+import ./audit
 import ./board { Board, InvalidInput }
 import ./report { Report }
 import ./reservations { Segments }
@@ -42,7 +43,9 @@ fn route(options: Options) -> Report {
     router.route_all(board, list, options.rounds)
   }
 
-  Report.of(board, list, layout)
+  routing = Report.of(board, list, layout)
+  audit.check(board, list, routing) catch flaw { panic("the routing broke a rule: {flaw}") }
+  routing
 }
 
 fn finish(code: ExitCode, message: LogLine) -> u8 { io.report(code.number, "formboard: {message}") }

@@ -1,3 +1,6 @@
+import json
+import ./audit
+import ./report { Report }
 import ./reservations { Segments, empty_segments }
 import ./samples { GridCapacities, GridWires, board_of, grid_of, grid_wires_of, wires_of }
 
@@ -88,5 +91,23 @@ test "the channels hold just the routed groups, and blockers still lack room at 
         expect blockers.all(blocker => blocker.needed > layout.fills[blocker.channel].room())
       }
     }
+  }
+}
+
+test "what's printed passes the audit, and a leg is only given up if no way has room" (
+  capacities: GridCapacities,
+  wires: GridWires,
+) {
+  board = grid_of(capacities)
+  list = grid_wires_of(board, wires)
+  printed = json.decode<Report>(Report.of(board, list, route_watched(board, list)).to_json())
+  audit.check(board, list, printed)
+
+  for i, wire in list.wires {
+    legs = list.groups[wire.group].legs
+    if printed.wires[i] is :routed(_) or legs.size > 1 { continue }
+    expect samples.least_length(board, wire.from, wire.to, channel => {
+      printed.channels[channel].fill + legs[0].area <= capacities[channel]
+    }) is none
   }
 }

@@ -1,0 +1,44 @@
+import ./report { ChannelEntry, Routed, Unrouted, WireEntry }
+import ./samples { board_of, wires_of }
+
+// Checks a report for two wires of one group on a triangle. A wire with no pegs is unrouted.
+fn check_pair(first: Str, second: Str, fills: [Int], capacity: Int = 5) {
+  board = board_of(["a0 b0 {capacity}", "a0 a1 5", "a1 b0 5"])
+  channels = List.filled_by(fills.size, i => {
+    channel = board.channels[i]
+    ChannelEntry {
+      from: board.pegs[channel.from].name,
+      to: board.pegs[channel.to].name,
+      fill: fills[i],
+      capacity: channel.capacity,
+    }
+  })
+
+  list = wires_of(board, ["w,a0,b0,2,g", "x,b0,a0,3,g"])
+  check(board, list, Report { wires: [entry("w", first), entry("x", second)], channels })
+}
+
+fn entry(wire: Str, pegs: Str) -> WireEntry {
+  if pegs.is_empty() {
+    return :unrouted(Unrouted { wire, reason: :no_room, blocked_by: [] })
+  }
+
+  :routed(Routed { wire, pegs: pegs.words().map(peg => Text(peg)) })
+}
+
+test "a sound report passes" {
+  check_pair("a0 b0", "b0 a0", [5, 0, 0])
+  check_pair("a0 a1 b0", "b0 a1 a0", [0, 5, 5])
+  check_pair("", "", [0, 0, 0])
+}
+
+test "each kind of flaw is found" {
+  expect check_pair("a0 b0", "b0 a0", [5, 0]) fails :missing_entry
+  expect check_pair("a0 b0", each("a0 b0", "b0 a1", "a1 a0"), [5, 0, 0]) fails :wrong_ends
+  expect check_pair("a0 b0", "b0 z9 a0", [5, 0, 0]) fails :no_such_channel
+  expect check_pair("a0 b0", "b0 a0", [4, 0, 0]) fails :wrong_fill
+  expect check_pair("", "", [0, 0, 1]) fails :wrong_fill
+  expect check_pair("a0 b0", "b0 a0", [5, 0, 0], capacity: 4) fails :overfilled
+  expect check_pair("a0 b0", "", [2, 0, 0]) fails :group_partly_routed
+  expect check_pair("a0 b0", "b0 a1 a0", [2, 3, 3]) fails :group_parts_and_meets
+}
