@@ -1,0 +1,94 @@
+#!/usr/bin/env python3
+# Routes 900 wires over a board of 1,500 pegs that can't hold them all, on real threads, and checks
+# the report with none of the program's code. $PROGRAM is the built program.
+import collections
+import json
+import os
+import random
+import subprocess
+
+COLUMNS, ROWS, WIRES, CAPACITY = 50, 30, 900, 3500
+GAUGES = {"22AWG": 150, "18AWG": 250, "16AWG": 400}
+
+rng = random.Random(1)
+pegs = [(x, y) for x in range(COLUMNS) for y in range(ROWS)]
+
+
+def name(peg):
+    return f"{peg[0]}.{peg[1]}"
+
+
+def near(peg):
+    return (max(peg[0] - rng.randrange(3), 0), max(peg[1] - rng.randrange(3), 0))
+
+
+channels = [(name((x, y)), name(other)) for x, y in pegs for other in [(x + 1, y), (x, y + 1)]
+            if other[0] < COLUMNS and other[1] < ROWS]
+
+# Each group has one to three wires, and half of the groups fan out at one end.
+wires = []
+while len(wires) < WIRES:
+    group, start, end = f"g{len(wires)}", rng.choice(pegs), rng.choice(pegs)
+    fans_out = rng.random() < 0.5
+    for _ in range(min(rng.randint(1, 3), WIRES - len(wires))):
+        to = near(end) if fans_out else end
+        wires.append((f"w{len(wires)}", name(start), name(to), rng.choice(list(GAUGES)), group))
+
+with open("board.json", "w") as file:
+    json.dump({
+        "gauges": GAUGES,
+        "pegs": [{"name": name(peg), "x": peg[0] * 25, "y": peg[1] * 25} for peg in pegs],
+        "channels": [{"from": a, "to": b, "capacity": CAPACITY} for a, b in channels],
+    }, file)
+with open("wires.csv", "w") as file:
+    file.write("wire,from,to,gauge,group\n" + "".join(",".join(wire) + "\n" for wire in wires))
+
+
+def is_joined(start, end, closed):
+    neighbors = collections.defaultdict(list)
+    for a, b in channels:
+        if frozenset((a, b)) not in closed:
+            neighbors[a].append(b)
+            neighbors[b].append(a)
+    seen, waiting = {start}, [start]
+    while waiting:
+        for peg in neighbors[waiting.pop()]:
+            if peg not in seen:
+                seen.add(peg)
+                waiting.append(peg)
+    return end in seen
+
+
+def route(*options):
+    run = subprocess.run([os.environ["PROGRAM"], "board.json", "wires.csv", *options],
+                         capture_output=True, timeout=120)
+    assert run.returncode == 1, run.stderr
+    report = json.loads(run.stdout)
+    fills = {frozenset((c["from"], c["to"])): c["fill"] for c in report["channels"]}
+    totals = {frozenset(channel): 0 for channel in channels}
+
+    assert [entry["wire"] for entry in report["wires"]] == [wire[0] for wire in wires]
+    for entry, (_, start, end, gauge, group) in zip(report["wires"], wires):
+        if entry["status"] == "routed":
+            assert (entry["pegs"][0], entry["pegs"][-1]) == (start, end), entry
+            for step in zip(entry["pegs"], entry["pegs"][1:]):
+                totals[frozenset(step)] += GAUGES[gauge]
+        else:
+            wall = {frozenset((b["from"], b["to"])): b for b in entry["blocked_by"]}
+            assert all(b["needed"] > b["room"] == CAPACITY - fills[c] for c, b in wall.items()), entry
+            assert any(not is_joined(w[1], w[2], wall) for w in wires if w[4] == group), entry
+
+    assert fills == totals and max(fills.values()) <= CAPACITY
+    return report
+
+
+def routed_count(report):
+    return sum(entry["status"] == "routed" for entry in report["wires"])
+
+
+assert routed_count(route()) > WIRES * 2 // 3
+
+# With one task a run is repeatable, so the gain from ripping up can be compared exactly.
+ripped_up = route("--tasks", "1", "--rounds", "5")
+assert ripped_up == route("--tasks", "1", "--rounds", "5")
+assert routed_count(ripped_up) > routed_count(route("--tasks", "1", "--rounds", "1"))
