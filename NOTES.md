@@ -20,3 +20,24 @@
    other, or is reported as unrouted.
 5. A group's wires travel together: all are routed or none is, and they never part and meet again.
 6. The fill that's reported for a channel is the sum of the wires that are reported to run in it.
+
+## Other rules
+- A channel is as long as the straight line between its pegs, and can be used in either direction.
+  The pegs don't have to lie on a regular grid.
+- A board is refused if two pegs have one name, two channels join the same pegs, or a channel's ends
+  are in the same place. A list is refused if two wires have one name, or it names a peg or a gauge
+  that the board doesn't have.
+- A position has at most two decimal places and is within 10 km of the origin, and a gauge's
+  cross-section is from 1 to 1,000,000,000, so that lengths and sums can't overflow. A capacity may
+  be 0.
+- Names are case-sensitive. Spaces around the list's cells are dropped, and extra columns and JSON
+  fields are ignored.
+- A wire whose two ends are the same peg is routed as just that peg, and takes no room.
+- A group's wires are laid in the list's order, so the first one sets the trunk. If the wires that
+  share a channel don't all fit in it, the whole group avoids that channel.
+- A group's detour is that of its wire with the longest one. Of equal detours, the group that's
+  earlier in the list is ripped up first.
+- Nothing is ripped up for a group that wouldn't fit on the empty board, and the rounds end early if
+  only such groups are left.
+- The channels that are named as blocking form one wall between a wire's ends, the one nearest its
+  start. There may be more walls behind it.
