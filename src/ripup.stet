@@ -6,7 +6,7 @@ import ./search { Route }
 import ./wires { Group }
 
 // A group that's on the board, and could be ripped up.
-pub data Candidate { group: Size, plan: Plan }
+pub data Candidate { group: Size, plan: Plan, detour: Int }
 
 // How far a route runs beyond the straight line between its ends.
 fn detour(board: Board, route: Route) -> Int {
@@ -15,17 +15,42 @@ fn detour(board: Board, route: Route) -> Int {
 }
 
 fn longest_detour(board: Board, plan: Plan) -> Int {
+  // A group's detour is that of its wire with the longest one.
+  claim every route in plan.routes { detour(board, route) <= result }
+  claim any route in plan.routes { detour(board, route) == result }
+
   plan.routes.map(route => detour(board, route)).max() else panic("a group has a wire")
 }
 
 // Returns the routed groups, with the one that has the longest detour first.
 pub fn rank(board: Board, attempts: [Attempt]) -> List<Candidate> {
-  var candidates = List<Candidate>()
-  for group, attempt in attempts {
-    if attempt is :fits(plan) { candidates.push(Candidate { group, plan }) }
+  claim result.size == attempts.count(attempt => attempt is :fits(_))
+  claim every candidate in result {
+    attempts.get(candidate.group) is some(:fits(plan))
+      and identical(candidate.plan, plan)
+      and candidate.detour == longest_detour(board, plan)
   }
 
-  candidates.sort_by_int(candidate => -longest_detour(board, candidate.plan))
+  // Of equal detours, the group that's earlier in the list comes first.
+  claim every j, later in result {
+    every earlier in result[..j] {
+      earlier.detour > later.detour
+        or (earlier.detour == later.detour and earlier.group < later.group)
+    }
+  }
+
+  var candidates = List<Candidate>()
+  for group, attempt in attempts {
+    invariant every candidate in candidates { candidate.group < group }
+    invariant every j in 0..candidates.size {
+      every i in 0..j { candidates[i].group < candidates[j].group }
+    }
+
+    :fits(plan) = attempt else continue
+    candidates.push(Candidate { group, plan, detour: longest_detour(board, plan) })
+  }
+
+  candidates.sort_with((a, b) => a.detour > b.detour)
   candidates
 }
 

@@ -33,6 +33,33 @@ test "the longest detours in the way are ripped up, and only as many as it takes
   expect victims_for(6) == [0, 1, 2]
 }
 
+// A way from a0 to c0 that's straight, and ways on from there that bend a little and a lot.
+fn ranking(rows: [Text]) -> List<Size> {
+  board = board_of(["a0 c0 9", "c0 d1 9", "d1 e0 9", "c0 c9 9", "c9 b0 9"])
+  (attempts, _) = lay(board, wires_of(board, rows).groups)
+  rank(board, attempts).map(candidate => candidate.group)
+}
+
+test "a group is ranked by its wire with the longest detour, wherever that's listed" {
+  expect ranking(["bent,c0,e0,1,", "straight,a0,c0,1,g", "far,c0,b0,1,g"]) == [1, 0]
+  expect ranking(["bent,c0,e0,1,", "far,c0,b0,1,g", "straight,a0,c0,1,g"]) == [1, 0]
+}
+
+test "a group's detours aren't added up" {
+  expect ranking(["far,c0,b0,1,", "also-far,c0,b0,1,g", "bent,c0,e0,1,g"]) == [0, 1]
+}
+
+test "a detour is how much longer a route is than the straight line, and not its length" {
+  expect ranking(["long,c0,c9,1,", "bent,c0,e0,1,"]) == [1, 0]
+}
+
+test "of equal detours, the group that's earlier in the list is ripped up" {
+  board = board_of(["a0 b0 6"])
+  groups = wires_of(board, ["w,a0,b0,2,", "x,b0,a0,2,", "y,a0,b0,2,", "new,a0,b0,3,"]).groups
+  (attempts, fills) = lay(board, groups)
+  expect choose_victims(board, groups[3], fills, rank(board, attempts)).sorted() == [0, 1]
+}
+
 test "nothing is ripped up for a wire that wouldn't fit on the empty board" {
   expect victims_for(7).is_empty()
 }
