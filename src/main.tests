@@ -2,10 +2,14 @@
 import json
 import tasks
 import server/scenarios { CommandResult, run_command, start_command }
-import ./samples { board_file, wire_file }
+import ./samples { board_file, cascade_files, wire_file }
 
 fn with_files(channels: [Text], rows: [Text], scene: fn()) {
-  (board, wires) = (board_file(channels), wire_file(rows))
+  with_texts((board_file(channels), wire_file(rows)), scene)
+}
+
+fn with_texts(texts: (Text, Text), scene: fn()) {
+  (board, wires) = texts
   scenarios.run(
     main,
     autostart: false,
@@ -52,6 +56,31 @@ test "the first round rips nothing up, and the second does" with scenarios {
       == "formboard: 1 routed, 1 unrouted\n"
     run = run_command("board wires --tasks 1 --rounds 2")
     expect run.exit_code == 0 and run.stdout.contains(`"wire":"thin","pegs":["a0","a1","b0"]`)
+  })
+}
+
+test "it tries as many rounds as it's told to, and no more" with scenarios {
+  rounds = each(3, 4, 25)
+  with_texts(cascade_files(rounds), () => {
+    expect run_command("board wires --tasks 1 --rounds {rounds}").stderr
+      == "formboard: {rounds} routed, 0 unrouted\n"
+    expect run_command("board wires --tasks 1 --rounds {rounds - 1}").stderr
+      == "formboard: {rounds - 1} routed, 1 unrouted\n"
+  })
+}
+
+test "it tries 20 rounds by default" with scenarios {
+  (rounds, exit_code) = each((20, 0), (21, 1))
+  with_texts(cascade_files(rounds), () => {
+    expect run_command("board wires --tasks 1").exit_code == exit_code
+  })
+}
+
+test "of rounds that route as many wires, the first is reported" with scenarios {
+  with_texts(cascade_files(5), () => {
+    first = run_command("board wires --tasks 1 --rounds 1")
+    expect first.stdout.contains(`"status":"unrouted","wire":"w0"`)
+    expect run_command("board wires --tasks 1 --rounds {each(2, 3, 4)}") == first
   })
 }
 

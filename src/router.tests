@@ -75,6 +75,29 @@ test "it stops early if ripping up can't help" {
   expect route_watched(board, list, Int.max_value()).routed_count(list) == 1
 }
 
+test "another round only changes the layout if it routes more wires" (
+  capacities: GridCapacities,
+  wires: GridWires,
+) {
+  cores.at_most(1)
+  board = grid_of(capacities)
+  list = grid_wires_of(board, wires)
+  layouts = List.filled_by(5, i => route_unwatched(board, list, i + 1))
+  for i in 1..layouts.size {
+    expect layouts[i] == layouts[i - 1]
+      or routed_wires(board, list, layouts[i]) > routed_wires(board, list, layouts[i - 1])
+  }
+}
+
+fn route_unwatched(board: Board, list: WireList, max_rounds: Int) -> Layout {
+  with Segments = empty_segments(board) { route_all(board, list, max_rounds) }
+}
+
+// This counts from the report, so that it doesn't share a mistake with `routed_count`.
+fn routed_wires(board: Board, list: WireList, layout: Layout) -> Int {
+  Report.of(board, list, layout).wires.count(entry => entry is :routed(_))
+}
+
 test "the channels hold just the routed groups, and blockers still lack room at the end" (
   capacities: GridCapacities,
   wires: GridWires,

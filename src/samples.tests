@@ -4,8 +4,8 @@ import ./wires { WireList }
 
 // Returns a board file. Each channel is written as in "a0 b0 10", which joins those pegs and has a
 // capacity of 10. A peg's letter is its column and its digit is its row, and they're 10 mm apart.
-// The gauges are "1" to "9", and each has that cross-section.
-pub fn board_file(channels: [Text]) -> Text {
+// The gauges are the numbers from 1 to `max_gauge`, and each has that cross-section.
+pub fn board_file(channels: [Text], max_gauge: Size = 9) -> Text {
   var pegs = Set<Text>(), entries = List<Text>()
   for channel in channels {
     [from, to, capacity] = channel.words().list() else panic("a channel has three words")
@@ -14,7 +14,7 @@ pub fn board_file(channels: [Text]) -> Text {
     entries.push("\{\"from\":\"{from}\",\"to\":\"{to}\",\"capacity\":{capacity}}")
   }
 
-  gauges = List.filled_by(9, i => "\"{i + 1}\":{i + 1}").join(",")
+  gauges = List.filled_by(max_gauge, i => "\"{i + 1}\":{i + 1}").join(",")
   peg_entries = pegs.keys().map(name => peg_entry(name)).join(",")
   "\{\"gauges\":\{{gauges}},\"pegs\":[{peg_entries}],\"channels\":[{entries.join(",")}]}"
 }
@@ -32,6 +32,23 @@ pub fn wire_file(rows: [Text]) -> Text { "wire,from,to,gauge,group\n{rows.join("
 
 pub fn wires_of(board: Board, rows: [Text]) -> WireList {
   WireList.parse(wire_file(rows), board) catch e { panic("a bad sample list: {e.message}") }
+}
+
+// Returns a board file and a wire list that take exactly this many rounds with one task. There are
+// that many ways between two pegs, each longer and tighter than the last, and each holds one wire.
+// The thickest wire comes last and only fits the first way. So each round moves one wire to the way
+// that's meant for it, and only the last routes more wires than the first did.
+pub fn cascade_files(rounds: Size) -> (Text, Text) {
+  require 2 <= rounds <= 26
+
+  var channels = List<Text>(), rows = List<Text>()
+  for way in 0..rounds {
+    (peg, size) = ("{Char('a' + u8(way))}1", 99 - way)
+    channels.extend(["a0 {peg} {size}", "{peg} a2 {size}"])
+    rows.push("w{way},a0,a2,{size},")
+  }
+
+  (board_file(channels, max_gauge: 99), wire_file(rows[1..] + rows[..1]))
 }
 
 // The channels of a board with three rows of three pegs, and two diagonals.
