@@ -38,6 +38,8 @@
 - A group's detour is that of its wire with the longest one. Of equal detours, the group that's
   earlier in the list is ripped up first.
 - Nothing is ripped up for a group that wouldn't fit on the empty board, and the rounds end early if
-  only such groups are left.
+  only such groups are left, and never otherwise.
+- If a blocked group's planner only finds a way once some groups are lifted, those are ripped up even
+  when none of them turns out to be in that way.
 - The channels that are named as blocking form one wall between a wire's ends, the one nearest its
   start. There may be more walls behind it.

@@ -55,18 +55,26 @@ pub fn rank(board: Board, attempts: [Attempt]) -> List<Candidate> {
 }
 
 // Goes down the ranking only as far as it takes to open a way for the blocked group, and returns
-// the groups up to there that are in that way. The list is empty if ripping up can't help.
+// the groups up to there that are in that way.
 pub fn choose_victims(
   board: Board,
   blocked: Group,
   fills: [Fill],
   ranked: [Candidate],
 ) -> List<Size> {
+  // An empty list can end the rounds, so it has to mean that ripping up everything wouldn't help.
+  claim result.is_empty()
+    == (ranked.is_empty()
+      or planning.plan_group(board, blocked, rooms_without(fills, ranked)) is :blocked(_))
+
   :fits(on_empty_board) =
     planning.plan_group(board, blocked, rooms_without(fills, ranked)) else return []
 
   var too_few = 0, enough = ranked.size, plan = on_empty_board
   while enough - too_few > 1 {
+    // The search never narrows down to no groups.
+    invariant 0 <= too_few and min(1, ranked.size) <= enough <= ranked.size
+
     count = (too_few + enough) / 2
     match planning.plan_group(board, blocked, rooms_without(fills, ranked[..count])) {
       :fits(found) => {
@@ -77,7 +85,10 @@ pub fn choose_victims(
     }
   }
 
-  in_the_way(plan, fills, ranked[..enough])
+  // Several legs are planned greedily, so a group may only have kept the planner from seeing this
+  // plan, without being in its way. Then all that were lifted have to go, for it to be found again.
+  victims = in_the_way(plan, fills, ranked[..enough])
+  if victims.is_empty() { ranked[..enough].map(candidate => candidate.group) } else { victims }
 }
 
 // The room that each channel would have if these groups were lifted off the board.

@@ -81,3 +81,18 @@ test "ripping up the victims lets a blocked leg through" (
       == (samples.least_length(board, leg.from, leg.to, c => capacities[c] >= leg.area) is not none)
   }
 }
+
+test "something is ripped up for just the groups that would fit on the empty board" (
+  capacities: GridCapacities,
+  wires: GridWires,
+) {
+  board = grid_of(capacities)
+  groups = grid_wires_of(board, wires).groups
+  (attempts, fills) = lay(board, groups)
+  for number, group in groups {
+    if attempts[number] is :fits(_) { continue }
+    alone = planning.plan_group(board, group, board.channels.map(channel => channel.capacity))
+    victims = choose_victims(board, group, fills, rank(board, attempts))
+    expect victims.is_empty() == (alone is :blocked(_))
+  }
+}

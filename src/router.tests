@@ -75,6 +75,24 @@ test "it stops early if ripping up can't help" {
   expect route_watched(board, list, Int.max_value()).routed_count(list) == 1
 }
 
+test "the rounds go on for a group that was blocked although nothing is in its way" {
+  cores.at_most(1)
+  (board, rows) = each(
+    (
+      board_of(["a0 b0 5", "b0 c0 4", "b1 c1 5", "b0 b1 1", "b1 b2 1", "c0 c1 4", "a0 b1 5"]),
+      ["w,b2,c1,1,", "x,b0,c1,4,g", "y,b1,c0,1,", "z,a0,c0,1,g"].map(row => Text(row)),
+    ),
+    (
+      grid_of([0, 0, 5, 0, 4, 4, 0, 1, 4, 4, 0, 5, 0, 5]),
+      ["w,b2,b1,1,", "x,a2,b1,1,g", "y,a1,c1,4,g", "z,c1,b0,1,g"].map(row => Text(row)),
+    ),
+  )
+
+  list = wires_of(board, rows)
+  expect route_watched(board, list, 1).routed_count(list) < 4
+  expect route_watched(board, list, 2).routed_count(list) == 4
+}
+
 test "another round only changes the layout if it routes more wires" (
   capacities: GridCapacities,
   wires: GridWires,
