@@ -51,6 +51,17 @@ test "tasks that race for the same channels fill both ways, and no more" {
   })
 }
 
+test "a group that loses its room between planning and claiming searches again" {
+  board = board_of(["a0 b0 4", "a0 a1 4", "a1 b0 4"])
+  list = wires_of(board, ["w,a0,b0,3,"])
+  with Segments = empty_segments(board) {
+    expect reservations.reserve(9, Map.of_pairs([(0, 2)]))
+    Segments.room.answer_next(4)  // This is the room that the direct channel had before that.
+    expect route_group(board, 0, list.groups[0]) is :fits(_)
+    expect reservations.rooms(board) == [2, 1, 1]
+  }
+}
+
 test "whoever gets there first, a thin wire makes way for one that has no other route" {
   board = board_of(["a0 b0 3", "b0 c0 3", "a0 b1 2", "b1 c0 2"])
   list = wires_of(board, ["thin,a0,c0,2,", "thick,a0,c0,3,"])

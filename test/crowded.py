@@ -61,7 +61,7 @@ def is_joined(start, end, closed):
 
 def route(*options):
     run = subprocess.run([os.environ["PROGRAM"], "board.json", "wires.csv", *options],
-                         capture_output=True, timeout=120)
+                         capture_output=True, timeout=120, env={**os.environ, "STET_CORES": "4"})
     assert run.returncode == 1, run.stderr
     report = json.loads(run.stdout)
     fills = {frozenset((c["from"], c["to"])): c["fill"] for c in report["channels"]}
@@ -91,4 +91,9 @@ assert routed_count(route()) > WIRES * 2 // 3
 # With one task a run is repeatable, so the gain from ripping up can be compared exactly.
 ripped_up = route("--tasks", "1", "--rounds", "5")
 assert ripped_up == route("--tasks", "1", "--rounds", "5")
-assert routed_count(ripped_up) > routed_count(route("--tasks", "1", "--rounds", "1"))
+in_turn = route("--tasks", "1", "--rounds", "1")
+assert routed_count(ripped_up) > routed_count(in_turn)
+
+# Groups that are routed at once overtake each other, so some get other routes than they do in turn.
+# If they took turns, the tests of races in src/router.tests would pass too, with no race.
+assert any(route("--rounds", "1") != in_turn for _ in range(20)), "the groups took turns"
