@@ -3,7 +3,15 @@ import ./samples { board_of, wires_of }
 
 // Checks a report for two wires of one group on a triangle. A wire with no pegs is unrouted.
 fn check_pair(first: Str, second: Str, fills: [Int], capacity: Int = 5) {
-  board = board_of(["a0 b0 {capacity}", "a0 a1 5", "a1 b0 5"])
+  board = triangle(capacity)
+  check(board, pair(board), report_of(board, first, second, fills))
+}
+
+fn triangle(capacity: Int) -> Board { board_of(["a0 b0 {capacity}", "a0 a1 5", "a1 b0 5"]) }
+
+fn pair(board: Board) -> WireList { wires_of(board, ["w,a0,b0,2,g", "x,b0,a0,3,g"]) }
+
+fn report_of(board: Board, first: Str, second: Str, fills: [Int]) -> Report {
   channels = List.filled_by(fills.size, i => {
     channel = board.channels[i]
     ChannelEntry {
@@ -14,8 +22,7 @@ fn check_pair(first: Str, second: Str, fills: [Int], capacity: Int = 5) {
     }
   })
 
-  list = wires_of(board, ["w,a0,b0,2,g", "x,b0,a0,3,g"])
-  check(board, list, Report { wires: [entry("w", first), entry("x", second)], channels })
+  Report { wires: [entry("w", first), entry("x", second)], channels }
 }
 
 fn entry(wire: Str, pegs: Str) -> WireEntry {
@@ -41,4 +48,25 @@ test "each kind of flaw is found" {
   expect check_pair("a0 b0", "b0 a0", [5, 0, 0], capacity: 4) fails :overfilled
   expect check_pair("a0 b0", "", [2, 0, 0]) fails :group_partly_routed
   expect check_pair("a0 b0", "b0 a1 a0", [2, 3, 3]) fails :group_parts_and_meets
+}
+
+type Slip = wire_left_out | wire_added | wires_swapped | channels_swapped
+
+test "an entry that's missing, extra or out of place is found" {
+  board = triangle(5)
+  var report = report_of(board, "", "", [0, 0, 0])
+  match each(Slip.all) {
+    :wire_left_out => report.wires.truncate(1)
+    :wire_added => report.wires.push(entry("y", ""))
+    :wires_swapped => report.wires.swap(0, 1)
+    :channels_swapped => report.channels.swap(1, 2)
+  }
+
+  expect check(board, pair(board), report) fails :missing_entry
+}
+
+test "a channel is held to the board's capacity, and not to the one that's reported" {
+  board = triangle(4)
+  report = report_of(triangle(5), "a0 b0", "b0 a0", [5, 0, 0])
+  expect check(board, pair(board), report) fails :overfilled
 }

@@ -27,6 +27,9 @@ pub type Board {
   pub readonly gauges: Map<Text, WireArea>,
   peg_numbers: Map<Text, Size>,
 }
+  // Each edge that a search can take is the channel with its number.
+  claim @network.graph.node_count == @pegs.size
+  claim @network.has_only_edges(ends_of(@channels), true)
 
 // A mistake in one of the input files.
 pub data InvalidInput { message: LogLine }
@@ -43,10 +46,14 @@ pub fn Board.parse(text: Str) -> Board {
   file = json.decode<BoardFile>(text) catch e { fail InvalidInput { message: e.text() } }
   peg_numbers = number_pegs(file.pegs)
   channels = resolve_channels(file, peg_numbers)
-  network = graph.Network.undirected(file.pegs.size, channels.map(c => (Int(c.from), Int(c.to))))
+  network = graph.Network.undirected(file.pegs.size, ends_of(channels))
     else fail InvalidInput { message: "there are more than 2^30 pegs or channels" }
 
   Board { pegs: file.pegs, channels, network, gauges: file.gauges, peg_numbers }
+}
+
+fn ends_of(channels: [Channel]) -> List<(Int, Int)> {
+  channels.map(channel => (Int(channel.from), Int(channel.to)))
 }
 
 fn number_pegs(pegs: [Peg]) -> Map<Text, Size> {
@@ -92,3 +99,9 @@ fn distance(a: Peg, b: Peg) -> u32 {
 pub fn Board.find_peg(self, name: Str) -> Size? { @peg_numbers.get(name) }
 
 pub fn Board.straight_length(self, from: Size, to: Size) -> Int { distance(@pegs[from], @pegs[to]) }
+
+// Whether the board has a channel with this number, and it runs between these pegs.
+pub spec fn Board.joins(self, channel: Int, a: Int, b: Int) -> Bool {
+  @channels.get(channel) is some(ends)
+    and ((ends.from == a and ends.to == b) or (ends.from == b and ends.to == a))
+}

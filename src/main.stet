@@ -6,8 +6,13 @@ import ./audit
 import ./board { Board, InvalidInput }
 import ./report { Report }
 import ./reservations { Segments }
-import ./router
+import ./router { Layout }
 import ./wires { WireList }
+
+// The only report that's written is one that has passed the audit.
+claim before Report.to_json(written) { audit.check(report: written) returned _ }
+claim before io.with_stdout(_) { audit.check returned _ }
+claim never uses Stdout except [io.with_stdout, cli.read, cli.report]  // cli prints the help.
 
 type Count = Int where it >= 1
 
@@ -43,6 +48,10 @@ fn route(options: Options) -> Report {
     router.route_all(board, list, options.rounds)
   }
 
+  audited_report(board, list, layout)
+}
+
+fn audited_report(board: Board, list: WireList, layout: Layout) -> Report {
   routing = Report.of(board, list, layout)
   audit.check(board, list, routing) catch flaw { panic("the routing broke a rule: {flaw}") }
   routing

@@ -1,8 +1,10 @@
 // These tests run the real main on a simulated machine.
 import json
+import sim
 import tasks
 import server/scenarios { CommandResult, run_command, start_command }
-import ./samples { board_file, cascade_files, wire_file }
+import ./fill { Fill }
+import ./samples { board_file, board_of, cascade_files, wire_file, wires_of }
 
 fn with_files(channels: [Text], rows: [Text], scene: fn()) {
   with_texts((board_file(channels), wire_file(rows)), scene)
@@ -113,6 +115,23 @@ test "a reader that goes away ends the tool with 141" with scenarios {
     process.close_output()
     expect process.wait_for_exit(1m) == 141
   })
+}
+
+test "a layout that breaks a rule is a crash, and not a report" {
+  board = board_of(["a0 b0 5"])
+  list = wires_of(board, ["w,a0,b0,2,"])
+  var layout = with Segments = reservations.empty_segments(board) {
+    router.route_all(board, list, 1)
+  }
+
+  expect audited_report(board, list, layout).unrouted_count() == 0
+
+  layout.fills[0] = Fill.new(5)  // The wire is routed, but its channel is empty.
+  sim.allow_panics(1)
+  expect tasks.isolated(() => audited_report(board, list, layout)) fails tasks.StopReport {
+    reason: :panic,
+    ..,
+  }
 }
 
 // Changes one byte of a valid file, or cuts the file off there.

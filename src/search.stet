@@ -2,8 +2,15 @@
 import graph
 import ./board { Board }
 
-// channels[i] joins pegs[i] to pegs[i + 1].
 pub data Route { pegs: List<Size>, channels: List<Size> }
+
+// Whether the route leads from one peg to the other, with one of the board's channels at each step.
+pub spec fn Route.connects(self, board: Board, from: Int, to: Int) -> Bool {
+  @pegs.size == @channels.size + 1
+    and @pegs[0] == from
+    and @pegs[@channels.size] == to
+    and every i in 0..@channels.size { board.joins(@channels[i], @pegs[i], @pegs[i + 1]) }
+}
 
 // A wall is a set of closed channels that every way between the pegs has to cross, with none to
 // spare. It's empty if no channels join the pegs at all.
@@ -11,13 +18,19 @@ pub type Outcome = found(Route) | walled_off(List<Size>)
 
 // `costs` has what it costs to use each channel, or none if the channel is closed.
 pub fn cheapest_route(board: Board, from: Size, to: Size, costs: [u32?]) -> Outcome {
+  claim if result is :found(route) { route.connects(board, from, to) }
+
   var search = graph.Search.new(board.pegs.size)
 
   // allow(slow-guard): the list has one item.
   search.start([graph.Step { to: from, cost: 0 }])
   while search.next() is some((peg, _)) and peg != to {
+    invariant has_real_steps(board, search.paths)
+
     neighbors = board.network.successors(peg)
     for i, channel in board.network.out_edges(peg) {
+      invariant has_real_steps(board, search.paths)
+
       _ = search.relax(graph.Step {
         to: neighbors[i],
         cost: costs[channel] else continue,
@@ -26,11 +39,35 @@ pub fn cheapest_route(board: Board, from: Size, to: Size, costs: [u32?]) -> Outc
     }
   }
 
-  path = search.paths.path(to) else return :walled_off(wall(board, search.paths, to))
-  :found(Route {
-    pegs: path.nodes.map(peg => Size(peg)),
-    channels: path.edges.map(edge => Size(edge)),
-  })
+  if search.paths.cost(to) is none { return :walled_off(wall(board, search.paths, to)) }
+  :found(trace_back(board, search.paths, from, to))
+}
+
+// Whether a search came to each peg that it has reached along one of the board's channels.
+spec fn has_real_steps(board: Board, paths: graph.ShortestPaths) -> Bool {
+  every peg: Size {
+    if paths.last_step(peg) is some((before, channel)) { board.joins(channel, before, peg) }
+  }
+}
+
+// The library doesn't claim that its own `path` is connected, so this follows the same steps.
+fn trace_back(board: Board, paths: graph.ShortestPaths, from: Size, to: Size) -> Route {
+  proved require has_real_steps(board, paths)
+  claim result.connects(board, from, to)
+
+  var route = Route { pegs: [to], channels: [] }, peg = to
+  while peg != from {
+    invariant route.connects(board, to, peg)
+
+    (before, channel) = paths.last_step(peg) else panic("only the start has no step before it")
+    peg = before
+    route.pegs.push(peg)
+    route.channels.push(channel)
+  }
+
+  route.pegs.reverse()
+  route.channels.reverse()
+  route
 }
 
 // Returns the channels that join the pegs that a search reached to the far side, where `to` is.
