@@ -3,10 +3,31 @@ import ./board { Board }
 import ./fill { Area }
 import ./reservations { Loads }
 import ./search { Route }
-import ./wires { Group }
+import ./wires { Group, Leg }
 
 // There's a route for each of the group's legs, in order.
 pub data Plan { routes: List<Route>, loads: Loads }
+
+// Whether each leg has a route from its one end to its other.
+pub spec fn Plan.connects(self, board: Board, legs: [Leg]) -> Bool {
+  @routes.size == legs.size
+    and every i in 0..legs.size { @routes[i].connects(board, legs[i].from, legs[i].to) }
+}
+
+// Whether each channel's load is the sum of the legs that run in it, so that to claim the loads is
+// to claim every route whole.
+pub spec fn Plan.has_whole_loads(self, legs: [Leg]) -> Bool {
+  every channel: Size {
+    (@loads.get(channel) else 0) == area_in(channel, legs, @routes)
+  }
+}
+
+spec fn area_in(channel: Size, legs: [Leg], routes: [Route]) -> Int {
+  if legs.is_empty() or legs.size != routes.size { return 0 }
+  last = legs.size - 1
+  area_in(channel, legs[..last], routes[..last])
+    + legs[last].area * routes[last].channels.count_of(channel)
+}
 
 // A channel that was in a group's way, and the room that the group needed in it.
 pub data Blocker { channel: Size, needed: Area }
@@ -14,7 +35,16 @@ pub data Blocker { channel: Size, needed: Area }
 // There are no blockers if no channels join a wire's ends.
 pub type Attempt = fits(Plan) | blocked(List<Blocker>)
 
+// Whether a plan, if there is one, routes and loads all of the group's legs.
+pub spec fn Attempt.is_sound(self, board: Board, group: Group) -> Bool {
+  if self is :fits(plan) {
+    plan.connects(board, group.legs) and plan.has_whole_loads(group.legs)
+  }
+}
+
 pub fn plan_group(board: Board, group: Group, rooms: [Area]) -> Attempt {
+  claim result.is_sound(board, group)
+
   // A plan never asks a channel for more room than it has.
   claim if result is :fits(plan) {
     every channel, area in plan.loads { area <= rooms[channel] }
@@ -36,17 +66,19 @@ pub fn plan_group(board: Board, group: Group, rooms: [Area]) -> Attempt {
 // Routes the legs in turn. The channels of earlier legs cost a later one nothing, and all others
 // cost something, so it never pays to leave the bundle and then rejoin it.
 fn lay_legs(board: Board, group: Group, rooms: [Area], too_tight: Loads) -> Attempt {
+  claim result.is_sound(board, group)
+
   var plan = Plan { routes: [], loads: Map() }
-  for leg in group.legs {
+  for done, leg in group.legs {
+    invariant plan.connects(board, group.legs[..done])
+    invariant plan.has_whole_loads(group.legs[..done])
+
     var costs = costs_for(board, leg.area, rooms)
     for channel, _ in too_tight { costs[channel] = none }
     for channel, _ in plan.loads { costs[channel] = 0 }
 
     match search.cheapest_route(board, leg.from, leg.to, costs) {
-      :found(route) => {
-        for channel in route.channels { plan.loads.get_or_insert(channel, 0) += leg.area }
-        plan.routes.push(route)
-      }
+      :found(route) => plan.add(route, leg.area)
       :walled_off(wall) => return :blocked(wall.map(channel => {
         Blocker { channel, needed: too_tight.get(channel) else leg.area }
       }))
@@ -54,6 +86,25 @@ fn lay_legs(board: Board, group: Group, rooms: [Area], too_tight: Loads) -> Atte
   }
 
   :fits(plan)
+}
+
+fn Plan.add(edit self, take route: Route, area: Area) {
+  claim @routes == old @routes + [route]
+  claim every channel: Size {
+    (@loads.get(channel) else 0)
+      == ((old @loads).get(channel) else 0) + area * route.channels.count_of(channel)
+  }
+
+  for done, step in route.channels {
+    invariant every channel: Size {
+      (@loads.get(channel) else 0)
+        == ((old @loads).get(channel) else 0) + area * route.channels[..done].count_of(channel)
+    }
+
+    @loads.get_or_insert(step, 0) += area
+  }
+
+  @routes.push(route)
 }
 
 // A channel costs its length if it has room for `area`, and is closed otherwise.
