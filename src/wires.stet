@@ -13,6 +13,24 @@ pub data Leg { from: Size, to: Size, area: Area }
 pub data Group { legs: List<Leg> }
 
 pub type WireList { pub readonly wires: List<Wire> = [], pub readonly groups: List<Group> = [] }
+  // Each wire belongs to a leg that has its ends.
+  claim every wire in @wires { has_leg_for(@groups, wire) }
+
+  // A leg is as thick as all its wires together.
+  claim every number, group in @groups {
+    every position, leg in group.legs { leg.area == area_of(@wires, number, position) }
+  }
+
+pub spec fn has_leg_for(groups: [Group], wire: Wire) -> Bool {
+  groups.get(wire.group) is some(group)
+    and group.legs.get(wire.leg) is some(leg)
+    and ((leg.from == wire.from and leg.to == wire.to)
+      or (leg.from == wire.to and leg.to == wire.from))
+}
+
+spec fn area_of(wires: [Wire], group: Int, leg: Int) -> Int {
+  wires.sum(wire => if wire.group == group and wire.leg == leg { wire.area } else { 0 })
+}
 
 data Row { wire: Name, from: Text, to: Text, gauge: Text, group: Text }
 Row is csv.Csv
@@ -31,8 +49,7 @@ pub fn WireList.parse(text: Str, board: Board) -> WireList {
 
     group = group_numbers.get(row.group) else list.add_group()
     if not row.group.is_empty() { group_numbers[row.group] = group }
-    leg = list.groups[group].add(from, to, area)
-    list.wires.push(Wire { name: row.wire, from, to, area, group, leg })
+    list.add_wire(row.wire, from, to, area, group)
   }
 
   list
@@ -45,6 +62,11 @@ fn Row.invalid(self, reason: LogLine) -> InvalidInput {
 fn WireList.add_group(edit self) -> Size {
   @groups.push(Group { legs: [] })
   @groups.size - 1
+}
+
+fn WireList.add_wire(edit self, name: Str, from: Size, to: Size, area: WireArea, group: Size) {
+  leg = @groups[group].add(from, to, area)
+  @wires.push(Wire { name, from, to, area, group, leg })
 }
 
 // Adds a wire to the leg that has its ends, and returns that leg's position.
