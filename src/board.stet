@@ -31,6 +31,14 @@ pub type Board {
   claim @network.graph.node_count == @pegs.size
   claim @network.has_only_edges(ends_of(@channels), true)
 
+  // A name stands for just one peg.
+  claim are_numbered(@pegs, @peg_numbers)
+
+spec fn are_numbered(pegs: [Peg], numbers: Map<Text, Size>) -> Bool {
+  (every number, peg in pegs { numbers.get(peg.name) == number })
+    and every name, number in numbers { number < pegs.size and pegs[number].name == name }
+}
+
 // A mistake in one of the input files.
 pub data InvalidInput { message: LogLine }
 
@@ -57,8 +65,12 @@ fn ends_of(channels: [Channel]) -> List<(Int, Int)> {
 }
 
 fn number_pegs(pegs: [Peg]) -> Map<Text, Size> {
+  claim if succeeds { are_numbered(pegs, result) }
+
   var numbers = Map<Text, Size>()
   for number, peg in pegs {
+    invariant are_numbered(pegs[..number], numbers)
+
     if numbers.has(peg.name) {
       fail InvalidInput { message: "peg {peg.name} is listed twice" }
     }
@@ -104,4 +116,8 @@ pub fn Board.straight_length(self, from: Size, to: Size) -> Int { distance(@pegs
 pub spec fn Board.joins(self, channel: Int, a: Int, b: Int) -> Bool {
   @channels.get(channel) is some(ends)
     and ((ends.from == a and ends.to == b) or (ends.from == b and ends.to == a))
+}
+
+pub spec fn Board.is_named(self, peg: Int, name: Str) -> Bool {
+  @pegs.get(peg) is some(found) and found.name == name
 }

@@ -40,8 +40,40 @@ pub fn WireList.parse(text: Str, board: Board) -> WireList {
     fail InvalidInput { message: "{e}" }
   }
 
+  WireList.of_rows(rows, board)
+}
+
+fn WireList.of_rows(rows: [Row], board: Board) -> WireList {
+  // Each row becomes one wire, with the pegs and the gauge that it names.
+  claim if succeeds { are_read_as(rows, result.wires, board) }
+
+  // Two wires share a group exactly when their rows name the same one.
+  claim if succeeds { are_grouped_as(rows, result.wires) }
+
   var list = WireList {}, names = Set<Text>(), group_numbers = Map<Text, Size>()
-  for row in rows {
+  for done, row in rows {
+    invariant are_read_as(rows[..done], list.wires, board)
+    invariant are_grouped_as(rows[..done], list.wires)
+    invariant not group_numbers.has("")
+    invariant every name: Text {
+      if group_numbers.get(name) is some(number) { number < list.groups.size }
+    }
+
+    invariant every i in 0..done { rows[i].group.is_empty() or group_numbers.has(rows[i].group) }
+    invariant every name: Text {
+      every i in 0..done {
+        if group_numbers.get(name) is some(number) {
+          (number == list.wires[i].group) == (name == rows[i].group)
+        }
+      }
+    }
+
+    invariant every a: Text {
+      every b: Text {
+        if group_numbers.has(a) and group_numbers.get(a) == group_numbers.get(b) { a == b }
+      }
+    }
+
     if not names.add(row.wire) { fail row.invalid("it's listed twice") }
     from = board.find_peg(row.from) else fail row.invalid("the board has no peg {row.from}")
     to = board.find_peg(row.to) else fail row.invalid("the board has no peg {row.to}")
@@ -53,6 +85,24 @@ pub fn WireList.parse(text: Str, board: Board) -> WireList {
   }
 
   list
+}
+
+spec fn are_read_as(rows: [Row], wires: [Wire], board: Board) -> Bool {
+  wires.size == rows.size and every i, row in rows {
+    wires[i].name == row.wire
+      and board.is_named(wires[i].from, row.from)
+      and board.is_named(wires[i].to, row.to)
+      and board.gauges.get(row.gauge) == wires[i].area
+  }
+}
+
+spec fn are_grouped_as(rows: [Row], wires: [Wire]) -> Bool {
+  wires.size == rows.size and every j in 0..rows.size {
+    every i in 0..j {
+      (wires[i].group == wires[j].group)
+        == (rows[i].group == rows[j].group and not rows[i].group.is_empty())
+    }
+  }
 }
 
 fn Row.invalid(self, reason: LogLine) -> InvalidInput {
