@@ -9,7 +9,11 @@ import ./reservations { Segments }
 import ./router { Layout }
 import ./wires { WireList }
 
-// The only report that's written is one that has passed the audit.
+// The only report that's written is one that `Report.of` made, and that has passed the audit.
+claim before Report.to_json(written) {
+  any Report.of(_, _, _) returned made { made == written }
+}
+
 claim before Report.to_json(written) { audit.check(report: written) returned _ }
 claim before io.with_stdout(_) { audit.check returned _ }
 claim never uses Stdout except [io.with_stdout, cli.read, cli.report]  // cli prints the help.
@@ -52,6 +56,8 @@ fn route(options: Options) -> Report {
 }
 
 fn audited_report(board: Board, list: WireList, layout: Layout) -> Report {
+  proved require router.are_sound(layout.attempts, board, list.groups)
+
   routing = Report.of(board, list, layout)
   audit.check(board, list, routing) catch flaw { panic("the routing broke a rule: {flaw}") }
   routing

@@ -18,13 +18,40 @@ pub WireEntry is Json { tag = :member("status") }
 ChannelEntry is Json
 
 pub fn Report.of(board: Board, list: WireList, layout: Layout) -> Report {
+  proved require router.are_sound(layout.attempts, board, list.groups)
+
   // Every wire of the list is reported, once and in order, as routed or unrouted.
   claim result.wires.size == list.wires.size
   claim every i in 0..list.wires.size { result.wires[i].name() == list.wires[i].name }
 
+  // A routed wire runs along the board's channels, from its first end peg to its second.
+  claim every i, wire in list.wires {
+    if result.wires[i] is :routed(routed) { runs_end_to_end(board, wire, routed.pegs) }
+  }
+
+  // A wire is reported as routed exactly when its whole group is.
+  claim every i, wire in list.wires {
+    (result.wires[i] is :routed(_)) == (layout.attempts[wire.group] is :fits(_))
+  }
+
   wires = list.wires.map(wire => wire_entry(board, layout, wire))
   channels = List.filled_by(board.channels.size, channel => channel_entry(board, layout, channel))
   Report { wires, channels }
+}
+
+// This goes by the pegs' names, as someone would who lays the wire from the report.
+spec fn runs_end_to_end(board: Board, wire: Wire, pegs: [Text]) -> Bool {
+  pegs.size >= 1
+    and board.is_named(wire.from, pegs[0])
+    and board.is_named(wire.to, pegs[pegs.size - 1])
+    and every i in 1..pegs.size { has_channel(board, pegs[i - 1], pegs[i]) }
+}
+
+spec fn has_channel(board: Board, a: Str, b: Str) -> Bool {
+  any channel in board.channels {
+    (board.is_named(channel.from, a) and board.is_named(channel.to, b))
+      or (board.is_named(channel.from, b) and board.is_named(channel.to, a))
+  }
 }
 
 pub fn WireEntry.name(self) -> Str {

@@ -10,16 +10,26 @@ import ./wires { Group, WireList }
 // How things stand between rounds, with an attempt for each group and a fill for each channel.
 pub data Layout { attempts: List<Attempt>, fills: List<Fill> }
 
+// Whether each group has an attempt, and each plan among them routes its own group whole.
+pub spec fn are_sound(attempts: [Attempt], board: Board, groups: [Group]) -> Bool {
+  attempts.size == groups.size
+    and every i in 0..groups.size { attempts[i].is_sound(board, groups[i]) }
+}
+
 // Returns the first layout that routed the most wires, since a round can make things worse. The
 // caller provides `Segments`, with nothing claimed yet.
 pub fn route_all(board: Board, list: WireList, max_rounds: Int) -> Layout {
   require max_rounds >= 1
+  claim are_sound(result.attempts, board, list.groups)
 
   numbers = List.filled_by(list.groups.size, number => Size(number))
   attempts = route_groups(board, list.groups, numbers)
   var layout = Layout { attempts, fills: reservations.fills(board) }
   var best = layout
   for _ in 1..max_rounds {
+    invariant are_sound(layout.attempts, board, list.groups)
+    invariant are_sound(best.attempts, board, list.groups)
+
     blocked = numbers.filter(number => layout.attempts[number] is :blocked(_))
     victims = choose_victims(board, list.groups, layout, blocked)
     if victims.is_empty() { break }
@@ -47,6 +57,9 @@ fn choose_victims(board: Board, groups: [Group], layout: Layout, blocked: [Size]
 // Everything is freed before anything is routed. So channels only get fuller after a group is
 // blocked, and its blockers still lack room when the round ends.
 fn Layout.reroute(edit self, board: Board, groups: [Group], blocked: [Size], victims: [Size]) {
+  proved require are_sound(@attempts, board, groups)
+  claim are_sound(@attempts, board, groups)
+
   for victim in victims {
     :fits(plan) = @attempts[victim] else panic("only a routed group is ripped up")
     reservations.release(victim, plan.loads)
@@ -54,19 +67,32 @@ fn Layout.reroute(edit self, board: Board, groups: [Group], blocked: [Size], vic
 
   // The blocked groups go first, or the victims would just take their old routes back.
   for batch in [blocked, victims] {
-    for i, attempt in route_groups(board, groups, batch) { @attempts[batch[i]] = attempt }
+    invariant are_sound(@attempts, board, groups)
+
+    for i, attempt in route_groups(board, groups, batch) {
+      invariant are_sound(@attempts, board, groups)
+
+      @attempts[batch[i]] = attempt
+    }
   }
 
   @fills = reservations.fills(board)
 }
 
 fn route_groups(board: Board, groups: [Group], numbers: [Size]) -> List<Attempt> {
+  claim result.size == numbers.size
+  claim every i, number in numbers {
+    number < groups.size and result[i].is_sound(board, groups[number])
+  }
+
   cores.map(numbers, number => route_group(board, number, groups[number]))
 }
 
 // Searches with no lock held, so another task may claim the room first, and then it searches again.
 // That only happens when another group has been routed, so it can't go on forever.
 fn route_group(board: Board, number: Size, group: Group) -> Attempt {
+  claim result.is_sound(board, group)
+
   loop {
     attempt = planning.plan_group(board, group, reservations.rooms(board))
     :fits(plan) = attempt else return attempt
