@@ -18,6 +18,10 @@ claim before Report.to_json(written) { audit.check(report: written) returned _ }
 claim before io.with_stdout(_) { audit.check returned _ }
 claim never uses Stdout except [io.with_stdout, cli.read, cli.report]  // cli prints the help.
 
+// A channel's fill only changes as part of a whole route.
+claim never uses Segments.add except [reservations.reserve]
+claim never uses Segments.remove except [reservations.release]
+
 type Count = Int where it >= 1
 
 // Routes a list of wires through a formboard's channels, and prints the result as JSON.

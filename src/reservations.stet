@@ -15,6 +15,7 @@ pub port Segments {
 }
 
 pub locked type Segment { contents: Fill }
+  claim every method { @contents.capacity == old @contents.capacity }
 
 pub Segment is Segments {
   fn room(self, _channel: Int) -> Area { @contents.room() }
@@ -24,6 +25,12 @@ pub Segment is Segments {
 }
 
 pub fn empty_segments(board: Board) -> List<Segment> {
+  claim every number, channel in board.channels {
+    number < result.size
+      and result[number].contents.capacity == channel.capacity
+      and result[number].contents.shares.is_empty()
+  }
+
   // An empty list can't provide a port. No channel's number ever names this stand-in.
   if board.channels.is_empty() { return [Segment { contents: Fill.new(0) }] }
   board.channels.map(channel => Segment { contents: Fill.new(channel.capacity) })
@@ -31,6 +38,23 @@ pub fn empty_segments(board: Board) -> List<Segment> {
 
 // Claims all of the loads for a group. If any doesn't fit, it claims none and returns false.
 pub fn reserve(group: Size, loads: Loads) -> Bool {
+  // It adds each load to its channel, just once, or else it adds nothing.
+  claim Segments.add.calls.size == if result { loads.size } else { 0 }
+  claim if result {
+    every channel, area in loads {
+      Segments.add(channel: channel, group: group, area: area) returned true
+    }
+  }
+
+  // It only refuses if a channel said that it has too little room.
+  claim if not result {
+    any channel, area in loads {
+      any Segments.room(asked) returned room { asked == channel and room < area }
+    }
+  }
+
+  claim Segments.remove never called
+
   channels = channels_of(loads)
   atomic Segments[..channels] {
     // An atomic block undoes nothing, so every channel is tested before the first is changed.
@@ -45,6 +69,10 @@ pub fn reserve(group: Size, loads: Loads) -> Bool {
 
 // Frees all that `reserve` claimed for these loads.
 pub fn release(group: Size, loads: Loads) {
+  claim every channel, _ in loads { Segments.remove(channel: channel, group: group) called }
+  claim before Segments.remove(_, removed) { removed == group }
+  claim Segments.add never called
+
   channels = channels_of(loads)
   atomic Segments[..channels] {
     for channel in channels { Segments.remove(channel, group) }

@@ -60,6 +60,15 @@ fn Layout.reroute(edit self, board: Board, groups: [Group], blocked: [Size], vic
   proved require are_sound(@attempts, board, groups)
   claim are_sound(@attempts, board, groups)
 
+  // Each victim is freed from all the channels of its plan before any group is routed.
+  claim before route_groups(_, _, _) {
+    every victim in victims {
+      (old @attempts)[victim] is :fits(plan) and any reservations.release(owner, loads) returned _ {
+        owner == victim and identical(loads, plan.loads)
+      }
+    }
+  }
+
   for victim in victims {
     :fits(plan) = @attempts[victim] else panic("only a routed group is ripped up")
     reservations.release(victim, plan.loads)
@@ -92,6 +101,16 @@ fn route_groups(board: Board, groups: [Group], numbers: [Size]) -> List<Attempt>
 // That only happens when another group has been routed, so it can't go on forever.
 fn route_group(board: Board, number: Size, group: Group) -> Attempt {
   claim result.is_sound(board, group)
+
+  // A group that's routed has claimed just its own plan, and one that's blocked has claimed
+  // nothing.
+  claim before reservations.reserve(_, _) { not reservations.reserve returned true }
+  claim match result {
+    :fits(plan) => any reservations.reserve(owner, loads) returned is_claimed {
+      is_claimed and owner == number and identical(loads, plan.loads)
+    }
+    :blocked(_) => reservations.reserve never returned true
+  }
 
   loop {
     attempt = planning.plan_group(board, group, reservations.rooms(board))
