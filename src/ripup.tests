@@ -60,6 +60,17 @@ test "of equal detours, the group that's earlier in the list is ripped up" {
   expect choose_victims(board, groups[3], fills, rank(board, attempts)).sorted() == [0, 1]
 }
 
+// The new wire needs room in two channels. Wires 0 and 1 fill the first, and wire 2, which has no
+// detour, fills the second. So all three are lifted, and there's room to put one back.
+test "of the groups that were lifted, the shortest detours that still fit stay" {
+  board = board_of(["a0 b0 4", "b0 c0 2", "b0 b1 2", "b0 a5 2"])
+  groups = wires_of(board, ["w,a0,b1,2,", "x,a0,a5,2,", "y,b0,c0,2,", "new,a0,c0,2,"]).groups
+  (attempts, fills) = lay(board, groups)
+  ranked = rank(board, attempts)
+  expect ranked.map(candidate => candidate.group) == [1, 0, 2]
+  expect choose_victims(board, groups[3], fills, ranked).sorted() == [1, 2]
+}
+
 test "nothing is ripped up for a wire that wouldn't fit on the empty board" {
   expect victims_for(7).is_empty()
 }

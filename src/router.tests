@@ -80,6 +80,14 @@ test "when a pair and a single wire keep ripping each other up, the pair is kept
   })
 }
 
+test "one round rips up for every blocked group, even after one that can't be helped" {
+  cores.at_most(1)
+  board = board_of(["a0 b0 3", "a0 a1 2", "a1 b0 2", "c0 d0 3", "c0 c1 2", "c1 d0 2"])
+  list = wires_of(board, ["huge,a0,b0,9,", "w,a0,b0,2,", "x,a0,b0,3,", "y,c0,d0,2,", "z,c0,d0,3,"])
+  expect route_watched(board, list, 1).routed_count(list) == 2
+  expect route_watched(board, list, 2).routed_count(list) == 4
+}
+
 test "it stops early if ripping up can't help" {
   board = board_of(["a0 b0 4"])
   list = wires_of(board, ["w,a0,b0,1,", "x,a0,b0,5,"])
