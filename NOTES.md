@@ -41,5 +41,5 @@
   only such groups are left, and never otherwise.
 - If a blocked group's planner only finds a way once some groups are lifted, those are ripped up even
   when none of them turns out to be in that way.
-- The channels that are named as blocking form one wall between a wire's ends, the one nearest its
-  start. There may be more walls behind it.
+- The channels that are named as blocking are the same for a whole group. They form one wall between
+  the ends of one of its wires, the one nearest that wire's start. There may be more walls behind it.

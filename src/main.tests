@@ -4,6 +4,7 @@ import sim
 import tasks
 import server/scenarios { CommandResult, run_command, start_command }
 import ./fill { Fill }
+import ./report { BlockerEntry, Unrouted }
 import ./samples { board_file, board_of, cascade_files, wire_file, wires_of }
 
 fn with_files(channels: [Text], rows: [Text], scene: fn()) {
@@ -49,6 +50,19 @@ test "it says why it gave up on a wire, and exits with 1" with scenarios {
     expect run.stdout.contains(
       `{"status":"unrouted","wire":"x","reason":"not_connected","blocked_by":[]}`
     )
+  })
+}
+
+test "it names every channel of the wall, with the room that's left in each" with scenarios {
+  with_files(["a0 b0 4", "a0 a1 2", "a1 b0 9"], ["w,a0,b0,3,", "x,a0,b0,5,"], () => {
+    expect json.decode<Report>(run_command("board wires").stdout).wires[1] == :unrouted(Unrouted {
+      wire: "x",
+      reason: :no_room,
+      blocked_by: [
+        BlockerEntry { from: "a0", to: "b0", needed: 5, room: 1 },
+        BlockerEntry { from: "a0", to: "a1", needed: 5, room: 2 },
+      ],
+    })
   })
 }
 

@@ -43,6 +43,18 @@ test "a group that fits in no trunk is blocked by what it needed there" {
     == :blocked([Blocker { channel: 0, needed: 5 }, Blocker { channel: 1, needed: 5 }])
 }
 
+test "a branch that's blocked only needed room for its own wires" {
+  board = board_of(["a0 b0 9", "b0 c0 2"])
+  expect attempt(board, ["w,a0,b0,4,g", "x,a0,c0,3,g"])
+    == :blocked([Blocker { channel: 1, needed: 3 }])
+}
+
+test "a wire stays in its bundle, however short the shortcut is" {
+  text = samples.board_file(["a0 b0 1", "a0 a1 9", "a1 b1 9", "b1 b0 9", "b0 c0 9"])
+  board = Board.parse(text.replace(`"x":10`, `"x":0.01`).replace(`"y":10`, `"y":0.01`))
+  expect routes(board, ["w,a0,b0,2,g", "x,a0,c0,1,g"]) == ["a0 a1 b1 b0", "a0 a1 b1 b0 c0"]
+}
+
 test "one leg takes a shortest path that has room, if there's any" (
   rooms: GridCapacities,
   from: GridPeg,

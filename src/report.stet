@@ -34,6 +34,16 @@ pub fn Report.of(board: Board, list: WireList, layout: Layout) -> Report {
     (result.wires[i] is :routed(_)) == (layout.attempts[wire.group] is :fits(_))
   }
 
+  // Every channel is reported in the board's order, with its own pegs, capacity and fill.
+  claim result.channels.size == board.channels.size
+  claim every i, channel in board.channels {
+    entry = result.channels[i]
+    board.is_named(channel.from, entry.from)
+      and board.is_named(channel.to, entry.to)
+      and entry.capacity == channel.capacity
+      and entry.fill == layout.fills[i].used
+  }
+
   wires = list.wires.map(wire => wire_entry(board, layout, wire))
   channels = List.filled_by(board.channels.size, channel => channel_entry(board, layout, channel))
   Report { wires, channels }

@@ -24,6 +24,11 @@ test "a wall leaves out a closed channel that leads to a dead end" {
   expect find(board_of(["a0 b0 9", "b0 c0 0", "b0 b1 0"]), 0, 2) == :walled_off([1])
 }
 
+test "of two walls, the one nearest the start is named" {
+  board = board_of(["a0 b0 0", "b0 c0 0"])
+  expect find(board, 0, 2) == :walled_off([0]) and find(board, 2, 0) == :walled_off([1])
+}
+
 test "there's no wall between pegs that no channels join" {
   expect find(board_of(["a0 b0 0", "c0 d0 9"]), 0, 3) == :walled_off([])
 }
