@@ -50,6 +50,19 @@ test "each kind of flaw is found" {
   expect check_pair("a0 b0", "b0 a1 a0", [2, 3, 3]) fails :group_parts_and_meets
 }
 
+test "a loop is found in any group, and two groups may take different ways" {
+  board = triangle(5)
+  var report = report_of(board, "a0 b0", "b0 a1 a0", [2, 3, 3])
+  check(board, wires_of(board, ["w,a0,b0,2,g", "x,b0,a0,3,h"]), report)
+
+  report.wires.insert(0, entry("v", "a1"))
+  expect check(
+    board,
+    wires_of(board, ["v,a1,a1,1,", "w,a0,b0,2,g", "x,b0,a0,3,g"]),
+    report,
+  ) fails :group_parts_and_meets
+}
+
 type Slip = wire_left_out | wire_added | wires_swapped | channels_swapped
 
 test "an entry that's missing, extra or out of place is found" {

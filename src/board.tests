@@ -22,6 +22,14 @@ test "the furthest corners can be joined" {
   expect board.channels[0].length == 2_828_427_124
 }
 
+test "positions and cross-sections are refused just past their limits" {
+  good = board_file(["a0 b0 5"])
+  expect complaint(good.replace(`"x":10`, `"x":-10000000.01`)).contains("pegs[1].x")
+  expect complaint(good.replace(`"x":10`, `"x":10000000.01`)).contains("pegs[1].x")
+  expect complaint(good.replace(`"1":1`, `"1":1000000001`)).contains("gauges")
+  expect Board.parse(good.replace(`"1":1`, `"1":1000000000`)).gauges.get("1") == 1_000_000_000
+}
+
 test "a channel has to join two places, and be the only one that does" {
   expect complaint(board_file(["a0 a0 1"]))
     == "the channel from a0 to a0: its ends are in the same place"

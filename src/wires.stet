@@ -16,6 +16,13 @@ pub type WireList { pub readonly wires: List<Wire> = [], pub readonly groups: Li
   // Each wire belongs to a leg that has its ends.
   claim every wire in @wires { has_leg_for(@groups, wire) }
 
+  // A group's wires that have the same ends share one leg.
+  claim every group in @groups {
+    every j, leg in group.legs {
+      every i in 0..j { not group.legs[i].joins(leg.from, leg.to) }
+    }
+  }
+
   // A leg is as thick as all its wires together.
   claim every number, group in @groups {
     every position, leg in group.legs { leg.area == area_of(@wires, number, position) }
