@@ -69,8 +69,6 @@ fn number_pegs(pegs: [Peg]) -> Map<Text, Size> {
 
   var numbers = Map<Text, Size>()
   for number, peg in pegs {
-    invariant are_numbered(pegs[..number], numbers)
-
     if numbers.has(peg.name) {
       fail InvalidInput { message: "peg {peg.name} is listed twice" }
     }

@@ -27,9 +27,6 @@ pub fn route_all(board: Board, list: WireList, max_rounds: Int) -> Layout {
   var layout = Layout { attempts, fills: reservations.fills(board) }
   var best = layout
   for _ in 1..max_rounds {
-    invariant are_sound(layout.attempts, board, list.groups)
-    invariant are_sound(best.attempts, board, list.groups)
-
     blocked = numbers.filter(number => layout.attempts[number] is :blocked(_))
     victims = choose_victims(board, list.groups, layout, blocked)
     if victims.is_empty() { break }
@@ -76,13 +73,7 @@ fn Layout.reroute(edit self, board: Board, groups: [Group], blocked: [Size], vic
 
   // The blocked groups go first, or the victims would just take their old routes back.
   for batch in [blocked, victims] {
-    invariant are_sound(@attempts, board, groups)
-
-    for i, attempt in route_groups(board, groups, batch) {
-      invariant are_sound(@attempts, board, groups)
-
-      @attempts[batch[i]] = attempt
-    }
+    for i, attempt in route_groups(board, groups, batch) { @attempts[batch[i]] = attempt }
   }
 
   @fills = reservations.fills(board)

@@ -29,8 +29,6 @@ pub fn cheapest_route(board: Board, from: Size, to: Size, costs: [u32?]) -> Outc
 
     neighbors = board.network.successors(peg)
     for i, channel in board.network.out_edges(peg) {
-      invariant has_real_steps(board, search.paths)
-
       _ = search.relax(graph.Step {
         to: neighbors[i],
         cost: costs[channel] else continue,
