@@ -50,21 +50,41 @@ On four cores, 900 wires on a crowded board of 1,500 pegs take under two seconds
 are scattered all over a crowded board are much slower: 900 such wires on 6,000 pegs take a minute.
 
 ## What's proved, checked and tested
-**Proved:**
-- What's claimed in a channel never adds up to more than its capacity.
+**Proved,** for any run that doesn't crash:
+- What's claimed in a channel never adds up to more than its capacity. A channel starts out empty,
+  with the capacity that the board gives it, and that never changes.
 - Adding to one channel succeeds exactly when the new sum fits, and a refusal changes nothing.
-- Freeing a group from a channel gives back just its own share.
-- A group's planned routes ask no channel for more room than the planner was told it has.
-- The report has one entry for each wire that was read, in order, as routed or unrouted.
+  Freeing a group from a channel gives back just its own share.
+- Each row of the list becomes one wire, with the pegs and the gauge that it names. Two wires are in
+  one group exactly when their rows name the same one.
+- The report has one entry for each wire, in order, and a group's wires are all routed or all
+  unrouted.
+- A routed wire runs along the board's channels from its first end peg to its second.
+- A group's plan asks each channel for exactly the sum of its wires that run there, and for no more
+  room than the planner was told the channel has.
+- A task asks every channel of a plan for its room, once each, or asks none, and it only gives up if
+  one of them said that it's too full. A task that routes a group has claimed just that plan, and
+  one whose group is blocked has claimed nothing.
+- A group that's ripped up is freed from every channel of its plan, before any is routed again.
+  Nothing else adds to a channel or frees one.
+- Groups are ranked for ripping up by their longest detour, and then by their place in the list.
+- No report is written unless it has passed the audit below.
 
-**Checked on every run,** before anything is printed (a failure is a crash, with exit code 101):
-- Each routed wire runs along the board's channels from one of its end pegs to the other.
-- Each channel's fill is the sum of its wires, and is within the capacity that the board gives it.
-- A group is routed whole or not at all, and its wires never part and meet again.
+The proofs start from the board and the rows as they were read, and end at the report before it's
+turned into JSON. Those about claiming and freeing follow one task's calls, and say nothing of what
+other tasks see or do between them. None says that a wire which could be routed is.
+
+**Checked on every run** (a failure is a crash, with exit code 101, and no report is written):
+- Each channel that a task asks for room gives it, so a run never goes on with half a route claimed.
+- The audit finds that each channel's fill is the sum of its wires and is within its capacity, and
+  that a group's wires never part and meet again. It also follows each route again.
 
 **Only tested:**
-- A route is claimed or freed whole, it's refused only if it doesn't fit, and no reader sees half of
-  one. Simulated runs look at every step, and match concurrent calls to a sequential order.
-- Paths are shortest, the blocking channels are really in the way, and the longest detours are the
-  ones ripped up.
-- Reading the two files, and writing the report as JSON.
+- No reader sees half a route, and no other task takes a channel's room while a route is being
+  claimed. Simulated runs look at every step, and match concurrent calls to a sequential order. A
+  script checks that groups really race on real threads.
+- Paths are shortest, and the blocking channels are really in the way.
+- Measuring a detour, and choosing which of the ranked groups to rip up.
+- The round limit, when the rounds end early, and which round is reported.
+- The audit finds each kind of flaw.
+- Reading the board's JSON and the list's CSV, and writing the report as JSON.
