@@ -39,7 +39,7 @@
   earlier in the list is ripped up first.
 - Nothing is ripped up for a group that wouldn't fit on the empty board, and the rounds end early if
   only such groups are left, and never otherwise.
-- If a blocked group's planner only finds a way once some groups are lifted, those are ripped up even
-  when none of them turns out to be in that way.
+- If a blocked group's planner only finds a way once some groups are lifted, those are ripped up
+  even when none of them turns out to be in that way.
 - The channels that are named as blocking are the same for a whole group. They form one wall between
-  the ends of one of its wires, the one nearest that wire's start. There may be more walls behind it.
+  the ends of one of its wires, the one nearest that wire's start. There may be more behind it.

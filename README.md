@@ -62,9 +62,9 @@ are scattered all over a crowded board are much slower: 900 such wires on 6,000 
 - A routed wire runs along the board's channels from its first end peg to its second.
 - A group's plan asks each channel for exactly the sum of its wires that run there, and for no more
   room than the planner was told the channel has.
-- A task asks every channel of a plan for its room, once each, or asks none, and it only gives up if
-  one of them said that it's too full. A task that routes a group has claimed just that plan, and
-  one whose group is blocked has claimed nothing.
+- A task adds its group to every channel of the plan, once each, or to none, and to none only if one
+  of them said that it's too full. A task that routes a group has claimed just that plan, and one
+  whose group is blocked has claimed nothing.
 - A group that's ripped up is freed from every channel of its plan, before any is routed again.
   Nothing else adds to a channel or frees one.
 - Groups are ranked for ripping up by their longest detour, and then by their place in the list.
@@ -75,7 +75,8 @@ turned into JSON. Those about claiming and freeing follow one task's calls, and 
 other tasks see or do between them. None says that a wire which could be routed is.
 
 **Checked on every run** (a failure is a crash, with exit code 101, and no report is written):
-- Each channel that a task asks for room gives it, so a run never goes on with half a route claimed.
+- Once a task has begun to add a group, every channel accepts it, so a run never goes on with half a
+  route claimed.
 - The audit finds that each channel's fill is the sum of its wires and is within its capacity, and
   that a group's wires never part and meet again. It also follows each route again.
 

@@ -57,6 +57,8 @@ fn Layout.reroute(edit self, board: Board, groups: [Group], blocked: [Size], vic
   proved require are_sound(@attempts, board, groups)
   claim are_sound(@attempts, board, groups)
 
+  claim before reservations.release(owner, _) { victims.has(owner) and route_groups never called }
+
   // Each victim is freed from all the channels of its plan before any group is routed.
   claim before route_groups(_, _, _) {
     every victim in victims {

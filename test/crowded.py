@@ -97,4 +97,4 @@ assert routed_count(ripped_up) > routed_count(in_turn)
 # Groups that are routed at once overtake each other, so some get other routes than they do in turn.
 # If they took turns, the tests of races in src/router.tests would pass too, with no race.
 for tasks in [[], ["--tasks", "2"]]:
-    assert any(route(*tasks, "--rounds", "1") != in_turn for _ in range(20)), f"no race with {tasks}"
+    assert any(route(*tasks, "--rounds", "1") != in_turn for _ in range(20)), f"no race: {tasks}"
