@@ -55,6 +55,14 @@ test "a wire stays in its bundle, however short the shortcut is" {
   expect routes(board, ["w,a0,b0,2,g", "x,a0,c0,1,g"]) == ["a0 a1 b1 b0", "a0 a1 b1 b0 c0"]
 }
 
+// A trunk that forks in two. Each branch only holds its own wire.
+const fork: List<Text> = ["a1 c1 4", "c1 f0 2", "c1 f2 2"]
+
+test "a channel between the ends of a fork doesn't keep a group from using the fork" {
+  board = board_of(each(fork, fork + [Text("f0 f2 2")], fork + [Text("f0 f2 9")]))
+  expect routes(board, ["w,a1,f0,2,g", "x,a1,f2,2,g"]) == ["a1 c1 f0", "a1 c1 f2"]
+}
+
 test "one leg takes a shortest path that has room, if there's any" (
   rooms: GridCapacities,
   from: GridPeg,
