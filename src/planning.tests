@@ -1,5 +1,6 @@
 import ./samples {
-  GridCapacities, GridPeg, GridWires, board_of, grid_of, grid_wires_of, least_length, wires_of,
+  GridCapacities, GridPeg, GridWire, GridWires, board_of, grid_of, grid_wires_of, least_length,
+  wires_of,
 }
 import ./wires { Leg }
 
@@ -94,4 +95,51 @@ test "a group's channels form no loop, and its blockers lack room" (
       }
     }
   }
+}
+
+// Its pegs are uneven, so that there's just one shortest path between any two.
+fn uneven_board() -> Board {
+  board_of(
+    [
+      "a0 e1", "e1 k0", "b4 f3", "f3 j5", "a8 g7", "g7 l9", "a0 b4", "b4 a8", "e1 f3", "f3 g7",
+      "k0 j5", "j5 l9", "a0 f3", "e1 l9",
+    ].map(ends => "{ends} 0")
+  )
+}
+
+// The channels that a wire can't do without, if it's to be as short as it can.
+fn shortest_path(board: Board, wire: GridWire) -> List<Size> {
+  least = least_length(board, wire.from, wire.to, _ => true)
+  path = List.filled_by(board.channels.size, channel => Size(channel)).filter(channel => {
+    least_length(board, wire.from, wire.to, other => other != channel) != least
+  })
+
+  expect least == path.sum(channel => Int(board.channels[channel].length))
+  path
+}
+
+fn has_loop(board: Board, channels: Set<Size>) -> Bool {
+  channels.any(cut => {
+    ends = board.channels[cut]
+    least_length(board, ends.from, ends.to, c => c != cut and channels.has(c)) is not none
+  })
+}
+
+test "a group is routed if its wires' shortest paths form one bundle that has room" (
+  spare: GridCapacities,
+  wires: GridWires,
+) {
+  board = uneven_board()
+  var rooms = spare.map(room => Area(room / 3)), bundle = Set<Size>(), legs = List<Leg>()
+  for wire in wires {
+    path = Set.of(shortest_path(board, wire))
+    joins_bundle = bundle.is_empty() or path.is_empty() or bundle.has_any(path)
+    if not joins_bundle or has_loop(board, bundle.union(path)) { continue }
+    bundle.add_all(path)
+    for channel in path { rooms[channel] += wire.gauge }
+    legs.push(Leg { from: wire.from, to: wire.to, area: wire.gauge })
+  }
+
+  expect plan_group(board, Group { legs }, rooms) is :fits(_)
+  expect plan_group(board, Group { legs: legs.reversed() }, rooms) is :fits(_)
 }
