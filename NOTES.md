@@ -35,6 +35,8 @@
 - A wire whose two ends are the same peg is routed as just that peg, and takes no room.
 - A group's wires are laid in the list's order, so the first one sets the trunk. If the wires that
   share a channel don't all fit in it, the whole group avoids that channel.
+- If that blocks a group, each of its wires tries its own shortest path. Those paths are used only
+  if they form one bundle: they hang together by shared channels, and never part and meet again.
 - A group's detour is that of its wire with the longest one. Of equal detours, the group that's
   earlier in the list is ripped up first.
 - Nothing is ripped up for a group that wouldn't fit on the empty board, and the rounds end early if

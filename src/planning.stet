@@ -1,4 +1,5 @@
 // Chooses a group's routes, given how much room each channel has. Nothing is claimed here.
+import graph
 import ./board { Board }
 import ./fill { Area }
 import ./reservations { Loads }
@@ -50,11 +51,36 @@ pub fn plan_group(board: Board, group: Group, rooms: [Area]) -> Attempt {
     every channel, area in plan.loads { area <= rooms[channel] }
   }
 
+  // Following the bundle can crowd wires into a branch that they'd do without. But wires that go
+  // their own ways only travel together if those ways happen to form a bundle.
+  attempt = fit_legs(board, group, rooms, :bundle)
+  if attempt is :fits(_) or group.legs.size == 1 { return attempt }
+  direct = fit_legs(board, group, rooms, :shortest_path)
+  if direct is :fits(plan) and plan.is_one_bundle(board) { direct } else { attempt }
+}
+
+// What a leg follows, once the earlier ones are laid.
+type Preference = bundle | shortest_path
+
+// What a leg pays for a channel that an earlier one uses.
+fn Preference.shared_cost(self, length: u32) -> u32 {
+  match self {
+    :bundle => 0  // All others cost something, so it never pays to leave the bundle and rejoin it.
+    :shortest_path => length - 1  // Of equally short paths, it takes the one that shares the most.
+  }
+}
+
+fn fit_legs(board: Board, group: Group, rooms: [Area], preference: Preference) -> Attempt {
+  claim result.is_sound(board, group)
+  claim if result is :fits(plan) {
+    every channel, area in plan.loads { area <= rooms[channel] }
+  }
+
   // What a channel must hold isn't known until every leg has its route. If that turns out to be too
   // much, the whole group goes around it, since taking some legs out would split the bundle.
   var too_tight: Loads = Map()
   loop {
-    attempt = lay_legs(board, group, rooms, too_tight)
+    attempt = lay_legs(board, group, rooms, too_tight, preference)
     :fits(plan) = attempt else return attempt
     if plan.loads.all((channel, area) => area <= rooms[channel]) { return attempt }
     for channel, area in plan.loads {
@@ -63,9 +89,14 @@ pub fn plan_group(board: Board, group: Group, rooms: [Area]) -> Attempt {
   }
 }
 
-// Routes the legs in turn. The channels of earlier legs cost a later one nothing, and all others
-// cost something, so it never pays to leave the bundle and then rejoin it.
-fn lay_legs(board: Board, group: Group, rooms: [Area], too_tight: Loads) -> Attempt {
+// Routes the legs in turn.
+fn lay_legs(
+  board: Board,
+  group: Group,
+  rooms: [Area],
+  too_tight: Loads,
+  preference: Preference,
+) -> Attempt {
   claim result.is_sound(board, group)
 
   var plan = Plan { routes: [], loads: Map() }
@@ -75,7 +106,9 @@ fn lay_legs(board: Board, group: Group, rooms: [Area], too_tight: Loads) -> Atte
 
     var costs = costs_for(board, leg.area, rooms)
     for channel, _ in too_tight { costs[channel] = none }
-    for channel, _ in plan.loads { costs[channel] = 0 }
+    for channel, _ in plan.loads {
+      costs[channel] = preference.shared_cost(board.channels[channel].length)
+    }
 
     match search.cheapest_route(board, leg.from, leg.to, costs) {
       :found(route) => plan.add(route, leg.area)
@@ -105,6 +138,20 @@ fn Plan.add(edit self, take route: Route, area: Area) {
   }
 
   @routes.push(route)
+}
+
+// Whether the routes form no loop, and hang together by the channels that they share.
+fn Plan.is_one_bundle(self, board: Board) -> Bool {
+  var pegs = graph.UnionFind.new(), bundles = graph.UnionFind.new()
+  for channel, _ in @loads {
+    if not pegs.union(board.channels[channel].from, board.channels[channel].to) { return false }
+  }
+
+  for route in @routes {
+    for channel in route.channels { _ = bundles.union(route.channels[0], channel) }
+  }
+
+  Set.of(@loads.map((channel, _) => bundles.find(channel))).size <= 1
 }
 
 // A channel costs its length if it has room for `area`, and is closed otherwise.

@@ -64,6 +64,30 @@ test "a channel between the ends of a fork doesn't keep a group from using the f
   expect routes(board, ["w,a1,f0,2,g", "x,a1,f2,2,g"]) == ["a1 c1 f0", "a1 c1 f2"]
 }
 
+test "a fork's wires share their trunk, even if each has another way that's as short" {
+  (first, second) = each(("b0", "a1"), ("a1", "b0"))
+  board = board_of([
+    "a0 {first} 4",
+    "{first} b1 4",
+    "a0 {second} 1",
+    "{second} b1 1",
+    "b1 e0 3",
+    "b1 e2 1",
+    "e0 e2 1",
+  ])
+
+  expect routes(board, ["w,a0,e0,3,g", "x,a0,e2,1,g"]) == ["a0 {first} b1 e0", "a0 {first} b1 e2"]
+}
+
+test "a group isn't split up to make it fit" {
+  // Its wires would only have a peg in common.
+  expect routes(board_of(fork + [Text("f0 f2 2")]), ["w,c1,f0,2,g", "x,c1,f2,2,g"]).is_empty()
+
+  // They'd share a trunk, and then part and meet again, since the shortcut only holds the thin one.
+  board = board_of(["a0 b0 3", "b0 d0 1", "b0 c1 2", "c1 d0 2", "d0 e0 3", "e0 f0 1"])
+  expect routes(board, ["w,a0,e0,2,g", "x,a0,f0,1,g"]).is_empty()
+}
+
 test "one leg takes a shortest path that has room, if there's any" (
   rooms: GridCapacities,
   from: GridPeg,
