@@ -112,6 +112,18 @@ test "the rounds go on for a group that was blocked although nothing is in its w
   expect route_watched(board, list, 2).routed_count(list) == 4
 }
 
+test "a rip-up lets in the group that it was made for, even if that has several ends" {
+  cores.at_most(1)
+  board = board_of([
+    "a0 b0 5", "a0 a1 6", "a1 b1 2", "a1 a2 8", "b0 c0 3", "b0 b1 5", "b1 c1 8", "b1 b2 7",
+    "b2 c2 4", "c0 c1 6", "c1 c2 4",
+  ])
+
+  list = wires_of(board, ["v,c0,a0,2,", "w,b0,c0,3,", "x,a1,c1,2,g", "y,c1,b1,2,g", "z,c0,a1,2,g"])
+  expect route_watched(board, list, 1).attempts[2] is :blocked(_)
+  expect route_watched(board, list, each(2, 20)).attempts[2] is :fits(_)
+}
+
 test "another round only changes the layout if it routes more wires" (
   capacities: GridCapacities,
   wires: GridWires,
