@@ -61,7 +61,11 @@ pub fn choose_victims(
   blocked: Group,
   fills: [Fill],
   ranked: [Candidate],
-) -> List<Size> {
+) -> List<Candidate> {
+  // With just these groups lifted, the planner finds a way for the blocked one.
+  claim result.is_empty()
+    or planning.plan_group(board, blocked, rooms_without(fills, result)) is :fits(_)
+
   // An empty list can end the rounds, so it has to mean that ripping up everything wouldn't help.
   claim result.is_empty()
     == (ranked.is_empty()
@@ -88,7 +92,7 @@ pub fn choose_victims(
   // Several legs are planned greedily, so a group may only have kept the planner from seeing this
   // plan, without being in its way. Then all that were lifted have to go, for it to be found again.
   victims = in_the_way(plan, fills, ranked[..enough])
-  if victims.is_empty() { ranked[..enough].map(candidate => candidate.group) } else { victims }
+  if victims.is_empty() { copy ranked[..enough] } else { victims }
 }
 
 // The room that each channel would have if these groups were lifted off the board.
@@ -103,15 +107,15 @@ fn rooms_without(fills: [Fill], lifted: [Candidate]) -> List<Area> {
 
 // Lays the plan, puts back each lifted group that still fits, shortest detour first, and returns
 // the rest.
-fn in_the_way(plan: Plan, fills: [Fill], lifted: [Candidate]) -> List<Size> {
-  var rooms = rooms_without(fills, lifted), victims = List<Size>()
+fn in_the_way(plan: Plan, fills: [Fill], lifted: [Candidate]) -> List<Candidate> {
+  var rooms = rooms_without(fills, lifted), victims = List<Candidate>()
   for channel, area in plan.loads { rooms[channel] -= area }
   for candidate in reverse lifted {
     loads = candidate.plan.loads
     if loads.all((channel, area) => area <= rooms[channel]) {
       for channel, area in loads { rooms[channel] -= area }
     } else {
-      victims.push(candidate.group)
+      victims.push(candidate)
     }
   }
 

@@ -15,6 +15,10 @@ fn lay(board: Board, groups: [Group]) -> (List<Attempt>, List<Fill>) {
   (attempts, fills)
 }
 
+fn victims_of(board: Board, blocked: Group, fills: [Fill], ranked: [Candidate]) -> List<Size> {
+  choose_victims(board, blocked, fills, ranked).map(victim => victim.group).sorted()
+}
+
 // The channel from b0 to c0 is shared by a straight wire (0), one with a short detour (1) and one
 // with a long one (2). Wire 3 has the longest detour of all, but runs elsewhere.
 fn victims_for(gauge: Int) -> List<Size> {
@@ -24,7 +28,7 @@ fn victims_for(gauge: Int) -> List<Size> {
   (attempts, fills) = lay(board, list.groups)
   ranked = rank(board, attempts)
   expect ranked.map(candidate => candidate.group) == [3, 2, 1, 0]
-  choose_victims(board, list.groups[4], fills, ranked).sorted()
+  victims_of(board, list.groups[4], fills, ranked)
 }
 
 test "the longest detours in the way are ripped up, and only as many as it takes" {
@@ -57,7 +61,7 @@ test "of equal detours, the group that's earlier in the list is ripped up" {
   board = board_of(["a0 b0 6"])
   groups = wires_of(board, ["w,a0,b0,2,", "x,b0,a0,2,", "y,a0,b0,2,", "new,a0,b0,3,"]).groups
   (attempts, fills) = lay(board, groups)
-  expect choose_victims(board, groups[3], fills, rank(board, attempts)).sorted() == [0, 1]
+  expect victims_of(board, groups[3], fills, rank(board, attempts)) == [0, 1]
 }
 
 // The new wire needs room in two channels. Wires 0 and 1 fill the first, and wire 2, which has no
@@ -68,7 +72,7 @@ test "of the groups that were lifted, the shortest detours that still fit stay" 
   (attempts, fills) = lay(board, groups)
   ranked = rank(board, attempts)
   expect ranked.map(candidate => candidate.group) == [1, 0, 2]
-  expect choose_victims(board, groups[3], fills, ranked).sorted() == [1, 2]
+  expect victims_of(board, groups[3], fills, ranked) == [1, 2]
 }
 
 test "nothing is ripped up for a wire that wouldn't fit on the empty board" {
@@ -85,7 +89,7 @@ test "ripping up the victims lets a blocked leg through" (
   for number, group in groups {
     // Several legs are planned greedily, so for those, more room doesn't always mean a plan.
     if attempts[number] is :fits(_) or group.legs.size > 1 { continue }
-    victims = choose_victims(board, group, fills, rank(board, attempts))
+    victims = victims_of(board, group, fills, rank(board, attempts))
     rooms = fills.map(fill => Area(fill.room() + victims.sum(victim => fill.share_of(victim))))
     leg = group.legs[0]
     expect (planning.plan_group(board, group, rooms) is :fits(_))
@@ -103,7 +107,7 @@ test "something is ripped up for just the groups that would fit on the empty boa
   for number, group in groups {
     if attempts[number] is :fits(_) { continue }
     alone = planning.plan_group(board, group, board.channels.map(channel => channel.capacity))
-    victims = choose_victims(board, group, fills, rank(board, attempts))
+    victims = victims_of(board, group, fills, rank(board, attempts))
     expect victims.is_empty() == (alone is :blocked(_))
   }
 }

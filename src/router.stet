@@ -45,7 +45,7 @@ fn Layout.routed_count(self, list: WireList) -> Int {
 fn choose_victims(board: Board, groups: [Group], layout: Layout, blocked: [Size]) -> List<Size> {
   ranked = ripup.rank(board, layout.attempts)
   choices = cores.map(blocked, number => {
-    ripup.choose_victims(board, groups[number], layout.fills, ranked)
+    ripup.choose_victims(board, groups[number], layout.fills, ranked).map(victim => victim.group)
   })
 
   Set.of(choices.flatten()).keys()
