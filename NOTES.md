@@ -41,7 +41,8 @@
   earlier in the list is ripped up first.
 - Nothing is ripped up for a group that wouldn't fit on the empty board, and the rounds end early if
   only such groups are left, and never otherwise.
-- If a blocked group's planner only finds a way once some groups are lifted, those are ripped up
-  even when none of them turns out to be in that way.
+- The longest detours are lifted until a way is found for a blocked group, and those that are in
+  that way are ripped up. If the way can't be found again with just those gone, all that were lifted
+  are ripped up.
 - The channels that are named as blocking are the same for a whole group. They form one wall between
   the ends of one of its wires, the one nearest that wire's start. There may be more behind it.

@@ -55,7 +55,7 @@ pub fn rank(board: Board, attempts: [Attempt]) -> List<Candidate> {
 }
 
 // Goes down the ranking only as far as it takes to open a way for the blocked group, and returns
-// the groups up to there that are in that way.
+// the groups up to there that have to go.
 pub fn choose_victims(
   board: Board,
   blocked: Group,
@@ -89,10 +89,12 @@ pub fn choose_victims(
     }
   }
 
-  // Several legs are planned greedily, so a group may only have kept the planner from seeing this
-  // plan, without being in its way. Then all that were lifted have to go, for it to be found again.
+  // Several legs are planned greedily, so a group may keep the planner from seeing this plan
+  // without being in its way. Then all that were lifted have to go, for it to be found again.
   victims = in_the_way(plan, fills, ranked[..enough])
-  if victims.is_empty() { copy ranked[..enough] } else { victims }
+  are_enough = not victims.is_empty()
+    and planning.plan_group(board, blocked, rooms_without(fills, victims)) is :fits(_)
+  if are_enough { victims } else { copy ranked[..enough] }
 }
 
 // The room that each channel would have if these groups were lifted off the board.
