@@ -124,6 +124,13 @@ test "a rip-up lets in the group that it was made for, even if that has several 
   expect route_watched(board, list, each(2, 20)).attempts[2] is :fits(_)
 }
 
+test "two wires that keep ripping each other up don't shut out a group that's listed after them" {
+  cores.at_most(1)
+  board = board_of(["a0 b0 3"])
+  list = wires_of(board, ["v,a0,b0,3,", "w,a0,b0,3,", "x,a0,b0,1,g", "y,a0,b0,1,g", "z,a0,b0,1,g"])
+  expect route_watched(board, list, 20).routed_count(list) == 3
+}
+
 test "another round only changes the layout if it routes more wires" (
   capacities: GridCapacities,
   wires: GridWires,
