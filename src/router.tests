@@ -131,6 +131,23 @@ test "two wires that keep ripping each other up don't shut out a group that's li
   expect route_watched(board, list, 20).routed_count(list) == 3
 }
 
+test "given a round for each, every leg that would fit on the empty board has its turn there" (
+  capacities: GridCapacities,
+  wires: GridWires,
+) {
+  cores.at_most(1)
+  board = grid_of(capacities)
+  list = grid_wires_of(board, wires)
+  with Segments = empty_segments(board) {
+    _ = route_all(board, list, list.groups.size + 1)
+    for number, group in list.groups {
+      [leg] = group.legs else continue
+      length = samples.least_length(board, leg.from, leg.to, c => capacities[c] >= leg.area)
+      if (length else 0) > 0 { expect Segments.add(group: number) returned true }
+    }
+  }
+}
+
 test "another round only changes the layout if it routes more wires" (
   capacities: GridCapacities,
   wires: GridWires,
