@@ -39,6 +39,7 @@
   if they form one bundle: they hang together by shared channels, and never part and meet again.
 - A group's detour is that of its wire with the longest one. Of equal detours, the group that's
   earlier in the list is ripped up first.
+- In each round, the groups that have been blocked the longest are routed first.
 - Nothing is ripped up for a group that wouldn't fit on the empty board, and the rounds end early if
   only such groups are left, and never otherwise.
 - The longest detours are lifted until a way is found for a blocked group, and those that are in

@@ -26,11 +26,15 @@ pub fn route_all(board: Board, list: WireList, max_rounds: Int) -> Layout {
   attempts = route_groups(board, list.groups, numbers)
   var layout = Layout { attempts, fills: reservations.fills(board) }
   var best = layout
+
+  // Those that have waited longest go first, or a few could take turns and shut the others out.
+  var waiting = numbers
   for _ in 1..max_rounds {
-    blocked = numbers.filter(number => layout.attempts[number] is :blocked(_))
+    blocked = waiting.filter(number => layout.attempts[number] is :blocked(_))
     victims = choose_victims(board, list.groups, layout, blocked)
     if victims.is_empty() { break }
     layout.reroute(board, list.groups, blocked, victims)
+    waiting = blocked + victims
     if layout.routed_count(list) > best.routed_count(list) { best = layout }
   }
 
