@@ -53,6 +53,13 @@ test "it says why it gave up on a wire, and exits with 1" with scenarios {
   })
 }
 
+test "a wire whose ends no channels join isn't blamed on a full channel" with scenarios {
+  with_files(["a0 b0 1", "c0 d0 9"], ["w,a0,b0,2,g", "x,a0,d0,1,g"], () => {
+    expect json.decode<Report>(run_command("board wires").stdout).wires[1]
+      == :unrouted(Unrouted { wire: "x", reason: :not_connected, blocked_by: [] })
+  })
+}
+
 test "it names every channel of the wall, with the room that's left in each" with scenarios {
   with_files(["a0 b0 4", "a0 a1 2", "a1 b0 9"], ["w,a0,b0,3,", "x,a0,b0,5,"], () => {
     expect json.decode<Report>(run_command("board wires").stdout).wires[1] == :unrouted(Unrouted {
