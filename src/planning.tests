@@ -121,6 +121,18 @@ test "a group's channels form no loop, and its blockers lack room" (
   }
 }
 
+test "a group has no blockers just when no channels join the ends of one of its wires" (
+  rooms: GridCapacities,
+  wires: GridWires,
+) {
+  // The grid's rows, with the first two joined, and the third on its own.
+  board = board_of(samples.grid_channels[..7].map(ends => "{ends} 0"))
+  for group in grid_wires_of(board, wires).groups {
+    expect (plan_group(board, group, rooms[..7].map(room => Area(room))) == :blocked([]))
+      == group.legs.any(leg => least_length(board, leg.from, leg.to, _ => true) is none)
+  }
+}
+
 // Its pegs are uneven, so that there's just one shortest path between any two.
 fn uneven_board() -> Board {
   board_of(
