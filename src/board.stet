@@ -26,6 +26,7 @@ pub type Board {
   pub readonly network: graph.Network,  // Its nodes are the pegs, and its edges are the channels.
   pub readonly gauges: Map<Text, WireArea>,
   peg_numbers: Map<Text, Size>,
+  islands: List<u32>,  // Two pegs have the same number here if channels join them.
 }
   // Each edge that a search can take is the channel with its number.
   claim @network.graph.node_count == @pegs.size
@@ -57,7 +58,8 @@ pub fn Board.parse(text: Str) -> Board {
   network = graph.Network.undirected(file.pegs.size, ends_of(channels))
     else fail InvalidInput { message: "there are more than 2^30 pegs or channels" }
 
-  Board { pegs: file.pegs, channels, network, gauges: file.gauges, peg_numbers }
+  islands = network.graph.connected_components().labels
+  Board { pegs: file.pegs, channels, network, gauges: file.gauges, peg_numbers, islands }
 }
 
 fn ends_of(channels: [Channel]) -> List<(Int, Int)> {
@@ -107,6 +109,9 @@ fn distance(a: Peg, b: Peg) -> u32 {
 }
 
 pub fn Board.find_peg(self, name: Str) -> Size? { @peg_numbers.get(name) }
+
+// Whether channels lead from one peg to the other, however little they hold.
+pub fn Board.are_connected(self, a: Size, b: Size) -> Bool { @islands[a] == @islands[b] }
 
 pub fn Board.straight_length(self, from: Size, to: Size) -> Int { distance(@pegs[from], @pegs[to]) }
 

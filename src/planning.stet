@@ -51,6 +51,8 @@ pub fn plan_group(board: Board, group: Group, rooms: [Area]) -> Attempt {
     every channel, area in plan.loads { area <= rooms[channel] }
   }
 
+  if not group.legs.all(leg => board.are_connected(leg.from, leg.to)) { return :blocked([]) }
+
   // Following the bundle can crowd wires into a branch that they'd do without. But wires that go
   // their own ways only travel together if those ways happen to form a bundle.
   attempt = fit_legs(board, group, rooms, :bundle)
