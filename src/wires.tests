@@ -22,6 +22,25 @@ test "wires that name no group travel alone" {
   expect parse(header + "w,a0,b0,1,\nx,a0,b0,1,\n").groups.size == 2
 }
 
+test "spaces of any kind around a cell are dropped" {
+  space = each(" ", "\t", "\u{a0}", "\u{3000}")
+  quote = each("", "\"")
+  rows = ["w,a0,b0,1,g", "x,a0,b0,2,g", "y,a0,b0,3,", "z,a0,b0,4,"]
+  var padded = header + rows[0]
+  for row in rows[1..] {
+    cells = row.split(',').map(cell => " {quote}{space}{cell}{space}{quote} ")
+    padded.add("\n{cells.join(",")}")
+  }
+
+  expect parse(padded) == parse(header + rows.join("\n"))
+  expect complaint("{header}{space},a0,b0,1,\n").contains("can't be blank")
+}
+
+test "a no-break space neither splits a group nor makes one" {
+  expect parse(header + "w,a0,b0,1,can\nx,a0,b0,1,can\u{a0}\n").groups.size == 1
+  expect parse(header + "w,a0,b0,1,\u{a0}\nx,a0,b0,1,\u{a0}\n").groups.size == 2
+}
+
 test "a list may have no wires, extra columns, and its columns in any order" {
   expect parse(header).wires.is_empty()
   expect parse("\u{feff}group,colour,gauge,to,from,wire\r\n,red,3,c0,b0,w\r\n").wires
