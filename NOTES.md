@@ -30,8 +30,8 @@
 - A position has at most two decimal places and is within 10 km of the origin, and a gauge's
   cross-section is from 1 to 1,000,000,000, so that lengths and sums can't overflow. A capacity may
   be 0.
-- Names are case-sensitive. Spaces around the list's cells are dropped, and extra columns and JSON
-  fields are ignored.
+- Names are case-sensitive. Spaces of any kind around the list's cells are dropped, so it can't
+  name a peg or a gauge that begins or ends with one. Extra columns and JSON fields are ignored.
 - A wire whose two ends are the same peg is routed as just that peg, and takes no room.
 - A group's wires are laid in the list's order, so the first one sets the trunk. If the wires that
   share a channel don't all fit in it, the whole group avoids that channel.

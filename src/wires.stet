@@ -1,5 +1,6 @@
 // The wire list, and the groups that its wires form.
 import csv
+import unicode
 import ./board { Board, InvalidInput, Name, WireArea }
 import ./fill { Area }
 
@@ -43,11 +44,25 @@ data Row { wire: Name, from: Text, to: Text, gauge: Text, group: Text }
 Row is csv.Csv
 
 pub fn WireList.parse(text: Str, board: Board) -> WireList {
-  rows = csv.decode<Row>(text, ',', csv.RecordOptions { trim_cells: true }) catch e {
+  options = csv.Options { leniency: csv.Leniency { trim_around_quotes: true } }
+  records = csv.RecordOptions { trim_cells: true }
+  rows = csv.decode_with<Row>(text, options, records: records) catch e {
     fail InvalidInput { message: "{e}" }
   }
 
-  WireList.of_rows(rows, board)
+  WireList.of_rows(rows.map(row => row.trimmed()), board)
+}
+
+// `trim_cells` leaves a no-break space, which would make two groups of names that look the same.
+fn Row.trimmed(self) -> Row {
+  Row {
+    wire: Name.of(unicode.trim(@wire))
+      else fail InvalidInput { message: "a wire's name can't be blank" },
+    from: unicode.trim(@from),
+    to: unicode.trim(@to),
+    gauge: unicode.trim(@gauge),
+    group: unicode.trim(@group),
+  }
 }
 
 fn WireList.of_rows(rows: [Row], board: Board) -> WireList {
