@@ -17,11 +17,37 @@ pub port Segments {
 pub locked type Segment { contents: Fill }
   claim every method { @contents.capacity == old @contents.capacity }
 
+// The tasks reach a fill through these, so they have to keep its promises.
 pub Segment is Segments {
-  fn room(self, _channel: Int) -> Area { @contents.room() }
-  fn fill(self, _channel: Int) -> Fill { @contents }
-  fn add(edit self, _channel: Int, group: Int, area: Area) -> Bool { @contents.add(group, area) }
-  fn remove(edit self, _channel: Int, group: Int) { @contents.remove(group) }
+  fn room(self, _channel: Int) -> Area {
+    claim result == @contents.capacity - @contents.used
+
+    @contents.room()
+  }
+
+  fn fill(self, _channel: Int) -> Fill {
+    claim identical(result, @contents)
+
+    @contents
+  }
+
+  fn add(edit self, _channel: Int, group: Int, area: Area) -> Bool {
+    claim result == (old @contents.used + area <= @contents.capacity)
+    claim every owner: Int {
+      @contents.share_of(owner)
+        == (old @contents).share_of(owner) + if result and owner == group { area } else { 0 }
+    }
+
+    @contents.add(group, area)
+  }
+
+  fn remove(edit self, _channel: Int, group: Int) {
+    claim every owner: Int {
+      @contents.share_of(owner) == if owner == group { 0 } else { (old @contents).share_of(owner) }
+    }
+
+    @contents.remove(group)
+  }
 }
 
 pub fn empty_segments(board: Board) -> List<Segment> {
@@ -81,6 +107,11 @@ pub fn release(group: Size, loads: Loads) {
 
 // Returns every channel's spare room, all at one moment.
 pub fn rooms(board: Board) -> List<Area> {
+  claim result.size == board.channels.size
+  claim every channel, room in result {
+    any Segments.room(asked) returned answer { asked == channel and answer == room }
+  }
+
   atomic Segments {
     List.filled_by(board.channels.size, channel => Segments.room(channel))
   }

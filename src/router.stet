@@ -91,6 +91,11 @@ fn route_groups(board: Board, groups: [Group], numbers: [Size]) -> List<Attempt>
     number < groups.size and result[i].is_sound(board, groups[number])
   }
 
+  // A group claims under its own number, so that ripping it up frees nobody else.
+  claim before route_group(_, owner, group) {
+    groups.get(owner) is some(own) and identical(own, group)
+  }
+
   cores.map(numbers, number => route_group(board, number, groups[number]))
 }
 
@@ -107,6 +112,11 @@ fn route_group(board: Board, number: Size, group: Group) -> Attempt {
       is_claimed and owner == number and identical(loads, plan.loads)
     }
     :blocked(_) => reservations.reserve never returned true
+  }
+
+  // The planner is told just the room that the channels said they have.
+  claim before planning.plan_group(_, _, told) {
+    any reservations.rooms(_) returned rooms { rooms == told }
   }
 
   loop {
