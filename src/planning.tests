@@ -65,18 +65,18 @@ test "a channel between the ends of a fork doesn't keep a group from using the f
 }
 
 test "a fork's wires share their trunk, even if each has another way that's as short" {
-  (first, second) = each(("b0", "a1"), ("a1", "b0"))
+  (upper, lower, trunk) = each((4, 1, "a0 b0 b1"), (1, 4, "a0 a1 b1"))
   board = board_of([
-    "a0 {first} 4",
-    "{first} b1 4",
-    "a0 {second} 1",
-    "{second} b1 1",
+    "a0 b0 {upper}",
+    "b0 b1 {upper}",
+    "a0 a1 {lower}",
+    "a1 b1 {lower}",
     "b1 e0 3",
     "b1 e2 1",
     "e0 e2 1",
   ])
 
-  expect routes(board, ["w,a0,e0,3,g", "x,a0,e2,1,g"]) == ["a0 {first} b1 e0", "a0 {first} b1 e2"]
+  expect routes(board, ["w,a0,e0,3,g", "x,a0,e2,1,g"]) == ["{trunk} e0", "{trunk} e2"]
 }
 
 test "a group isn't split up to make it fit" {
