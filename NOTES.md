@@ -6,6 +6,12 @@
   group already uses wherever that saves opening new ones, and no two part and meet again. So a wire
   may take more than its own shortest path, and one whose ends are far from the rest may share no
   channel with them.
+- **May a group's wires take separate ways when no trunk holds them all?** For now they may not, so
+  a group with several different ends can be given up on an empty board where each wire would fit
+  in a channel of its own. Yet such wires are routed apart if the channels that would join them are
+  full, so more room, or another order of the rows, can lose a group. If they may part, more groups
+  would be routed, but a pair could run in different channels. If they may never part, wires that
+  share no channel with their group should be given up too.
 - **How does a gauge become a cross-section?** The spec doesn't say, and it depends on the
   insulation. For now the board file lists each gauge's cross-section.
 - **Is a "square hundredth of a millimetre" 0.01 mm², or (0.01 mm)²?** The tool only adds and
@@ -22,8 +28,8 @@
 6. The fill that's reported for a channel is the sum of the wires that are reported to run in it.
 
 ## Other rules
-- A channel is as long as the straight line between its pegs, and can be used in either direction.
-  The pegs don't have to lie on a regular grid.
+- A channel is as long as the straight line between its pegs, rounded down to 0.01 mm, and can be
+  used in either direction. The pegs don't have to lie on a regular grid.
 - A board is refused if two pegs have one name, two channels join the same pegs, or a channel's ends
   are in the same place. A list is refused if two wires have one name, or it names a peg or a gauge
   that the board doesn't have.
@@ -40,8 +46,8 @@
 - A group's detour is that of its wire with the longest one. Of equal detours, the group that's
   earlier in the list is ripped up first.
 - In each round, the groups that have been blocked the longest are routed first.
-- Nothing is ripped up for a group that wouldn't fit on the empty board, and the rounds end early if
-  only such groups are left, and never otherwise.
+- Nothing is ripped up for a group that would be blocked even on the empty board, and the rounds end
+  early if only such groups are left, and never otherwise.
 - The longest detours are lifted until a way is found for a blocked group, and those that are in
   that way are ripped up. If the way can't be found again with just those gone, all that were lifted
   are ripped up.

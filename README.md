@@ -25,7 +25,7 @@ group. `not_connected` means that no channels join the ends of one of the group'
 `room` left.
 
 The exit code is 0 if every wire was routed, 1 if some weren't, 2 for a mistake in the input, and 3
-if the report couldn't be written.
+if the report couldn't be written. If it's piped to a program that stops reading, it's 141.
 
 ## Input
 - **The board** is JSON, like [example/board.json](example/board.json). It has each gauge's
@@ -61,13 +61,15 @@ are scattered all over a crowded board are much slower: 900 such wires on 6,000 
   unrouted.
 - A routed wire runs along the board's channels from its first end peg to its second.
 - A group's plan asks each channel for exactly the sum of its wires that run there, and for no more
-  room than the planner was told the channel has.
+  room than the channel said it had.
 - A task adds its group to every channel of the plan, once each, or to none, and to none only if one
   of them said that it's too full. A task that routes a group has claimed just that plan, and one
   whose group is blocked has claimed nothing.
 - A group that's ripped up is freed from every channel of its plan, before any is routed again.
   Nothing else adds to a channel or frees one.
 - Groups are ranked for ripping up by their longest detour, and then by their place in the list.
+- If groups are chosen to make way for a blocked one, the planner finds it a way with just those
+  lifted. Another blocked group may still take that room first.
 - No report is written unless it has passed the audit below.
 
 The proofs start from the board and the rows as they were read, and end at the report before it's
@@ -84,8 +86,12 @@ other tasks see or do between them. None says that a wire which could be routed 
 - No reader sees half a route, and no other task takes a channel's room while a route is being
   claimed. Simulated runs look at every step, and match concurrent calls to a sequential order. A
   script checks that groups really race on real threads.
-- Paths are shortest, and the blocking channels are really in the way.
+- Paths are shortest, the blocking channels are really in the way, and the reason for giving up is
+  the right one.
+- A group fits if its wires' shortest paths form one bundle that has room.
 - Measuring a detour, and choosing which of the ranked groups to rip up.
 - The round limit, when the rounds end early, and which round is reported.
+- With one task and enough rounds, each group whose wires have the same ends has a turn on the
+  board, if it would fit there alone.
 - The audit finds each kind of flaw.
-- Reading the board's JSON and the list's CSV, and writing the report as JSON.
+- Reading the board's JSON and the list's CSV, writing the report as JSON, and the exit code.
