@@ -4,8 +4,8 @@ import sim
 import tasks
 import server/scenarios { CommandResult, run_command, start_command }
 import ./fill { Fill }
-import ./report { BlockerEntry, Unrouted }
-import ./samples { board_file, board_of, cascade_files, wire_file, wires_of }
+import ./report { BlockerEntry, Unrouted, WireEntry }
+import ./samples { board_file, board_of, cascade_files, placed_board_file, wire_file, wires_of }
 
 fn with_files(channels: [Text], rows: [Text], scene: fn()) {
   with_texts((board_file(channels), wire_file(rows)), scene)
@@ -71,6 +71,91 @@ test "it names every channel of the wall, with the room that's left in each" wit
       ],
     })
   })
+}
+
+// Runs the tool with one task, and compares each wire's outcome and each channel's fill.
+fn expect_routing(pegs: [Text], channels: [Text], rows: [Text], outcomes: [Text], fills: [Int]) {
+  with_texts((placed_board_file(pegs, channels, [150, 400]), wire_file(rows)), () => {
+    run = run_command("board wires --tasks 1")
+    printed = json.decode<Report>(run.stdout)
+    expect printed.wires.map(entry => outcome_of(entry)) == outcomes
+    expect printed.channels.map(channel => channel.fill) == fills
+    expect run.exit_code
+      == if outcomes.any(outcome => outcome.starts_with("no_room")) { 1 } else { 0 }
+  })
+}
+
+fn outcome_of(entry: WireEntry) -> Text {
+  match entry {
+    :routed(routed) => routed.pegs.join(" ")
+    :unrouted(unrouted) => {
+      wall = unrouted.blocked_by.map(b => "{b.from}-{b.to} needs {b.needed} of {b.room}")
+      "{unrouted.reason.name}: {wall.join(", ")}"
+    }
+  }
+}
+
+// A connector at A, and a group that goes from there to a lamp on either side.
+const fan: List<Text> = ["A 0 0", "B 200 25", "C 200 -25"]
+const lamps: List<Text> = ["left,A,B,400,lamps", "right,A,C,400,lamps"]
+
+test "a group leaves its connector in two directions, whatever joins its far ends" with scenarios {
+  channels: List<Text> = ["A B 500", "A C 500", "B C {each(0, 400, 1000)}"]
+  expect_routing(fan, channels, lamps, ["A B", "A C"], [400, 400, 0])
+}
+
+test "a group keeps to its trunk if that fits" with scenarios {
+  expect_routing(fan, ["A B 800", "A C 500", "B C 1000"], lamps, ["A B", "A B C"], [800, 0, 400])
+}
+
+test "a group's wires may hang together by both channels and pegs" with scenarios {
+  expect_routing(
+    ["A 0 0", "J 100 40", "B 200 90", "C 200 30", "D 200 -30"],
+    ["A J 800", "J B 400", "J C 400", "A D 400", "C D 400"],
+    ["top,A,B,400,lamps", "middle,A,C,400,lamps", "bottom,D,A,400,lamps"],
+    ["A J B", "A J C", "D A"],
+    [800, 400, 400, 400, 0],
+  )
+}
+
+test "a peg that a group's wires only pass ties them together" with scenarios {
+  expect_routing(
+    ["A 0 0", "C 0 40", "M 100 20", "B 200 40", "D 200 0"],
+    ["A M 500", "M B 500", "C M 500", "M D 500", "A C 1000", "B D 1000"],
+    ["up,A,B,400,pair", "down,C,D,400,pair"],
+    ["A M B", "C M D"],
+    [400, 400, 400, 400, 0, 0],
+  )
+}
+
+test "a wire is ripped up for a group that leaves its connector in two directions" with scenarios {
+  expect_routing(
+    fan + [Text("D 100 100")],
+    ["A B 500", "A C 500", "B C 1000", "A D 150", "D B 150"],
+    [Text("sense,A,B,150,")] + lamps,
+    ["A D B", "A B", "A C"],
+    [400, 400, 0, 150, 150],
+  )
+}
+
+test "a group whose shortest paths don't touch is blocked where its trunk was" with scenarios {
+  expect_routing(
+    ["A 0 0", "B 200 0", "C 0 25", "D 200 25"],
+    ["A B 500", "C D 500", "A C 1000", "B D 1000"],
+    ["plus,A,B,400,pair", "minus,C,D,400,pair"],
+    List.filled(2, Text("no_room: A-B needs 800 of 500, C-D needs 800 of 500")),
+    [0, 0, 0, 0],
+  )
+}
+
+test "a group whose shortest paths form a loop is blocked where its trunk was" with scenarios {
+  expect_routing(
+    fan,
+    ["A B 500", "A C 500", "B C 500"],
+    lamps + [Text("link,B,C,400,lamps")],
+    List.filled(3, Text("no_room: A-B needs 800 of 500, B-C needs 800 of 500")),
+    [0, 0, 0],
+  )
 }
 
 test "the first round rips nothing up, and the second does" with scenarios {

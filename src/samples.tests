@@ -6,21 +6,27 @@ import ./wires { WireList }
 // capacity of 10. A peg's letter is its column and its digit is its row, and they're 10 mm apart.
 // The gauges are the numbers from 1 to `max_gauge`, and each has that cross-section.
 pub fn board_file(channels: [Text], max_gauge: Size = 9) -> Text {
-  var pegs = Set<Text>(), entries = List<Text>()
-  for channel in channels {
-    [from, to, capacity] = channel.words().list() else panic("a channel has three words")
-    pegs.add(from)
-    pegs.add(to)
-    entries.push("\{\"from\":\"{from}\",\"to\":\"{to}\",\"capacity\":{capacity}}")
-  }
-
-  gauges = List.filled_by(max_gauge, i => "\"{i + 1}\":{i + 1}").join(",")
-  peg_entries = pegs.keys().map(name => peg_entry(name)).join(",")
-  "\{\"gauges\":\{{gauges}},\"pegs\":[{peg_entries}],\"channels\":[{entries.join(",")}]}"
+  names = Set.of(channels.flat_map(channel => copy channel.words().list()[..2]))
+  pegs = names.map(name => "{name} {Int(name[0] - 'a') * 10} {Int(name[1] - '0') * 10}")
+  placed_board_file(pegs, channels, List.filled_by(max_gauge, i => i + 1))
 }
 
-fn peg_entry(name: Str) -> Text {
-  "\{\"name\":\"{name}\",\"x\":{Int(name[0] - 'a') * 10},\"y\":{Int(name[1] - '0') * 10}}"
+// The same, for pegs that are each written with their position, as in "B 200 -25".
+pub fn placed_board_file(pegs: [Text], channels: [Text], gauges: [Int]) -> Text {
+  gauge_entries = gauges.map(area => "\"{area}\":{area}").join(",")
+  peg_entries = pegs.map(peg => peg_entry(peg)).join(",")
+  channel_entries = channels.map(channel => channel_entry(channel)).join(",")
+  "\{\"gauges\":\{{gauge_entries}},\"pegs\":[{peg_entries}],\"channels\":[{channel_entries}]}"
+}
+
+fn peg_entry(peg: Str) -> Text {
+  [name, x, y] = peg.words().list() else panic("a peg has three words")
+  "\{\"name\":\"{name}\",\"x\":{x},\"y\":{y}}"
+}
+
+fn channel_entry(channel: Str) -> Text {
+  [from, to, capacity] = channel.words().list() else panic("a channel has three words")
+  "\{\"from\":\"{from}\",\"to\":\"{to}\",\"capacity\":{capacity}}"
 }
 
 pub fn board_of(channels: [Text]) -> Board {
