@@ -161,6 +161,18 @@ fn has_loop(board: Board, channels: Set<Size>) -> Bool {
   })
 }
 
+// Whether the channels lead from each of their pegs to all the others.
+fn hang_together(board: Board, channels: Set<Size>) -> Bool {
+  start = board.channels[channels.keys().first() else return true].from
+  channels.all(channel => {
+    least_length(board, start, board.channels[channel].from, c => channels.has(c)) is not none
+  })
+}
+
+fn form_one_bundle(board: Board, channels: Set<Size>) -> Bool {
+  hang_together(board, channels) and not has_loop(board, channels)
+}
+
 test "a group is routed if its wires' shortest paths form one bundle that has room" (
   spare: GridCapacities,
   wires: GridWires,
@@ -169,8 +181,7 @@ test "a group is routed if its wires' shortest paths form one bundle that has ro
   var rooms = spare.map(room => Area(room / 3)), bundle = Set<Size>(), legs = List<Leg>()
   for wire in wires {
     path = Set.of(shortest_path(board, wire))
-    joins_bundle = bundle.is_empty() or path.is_empty() or bundle.has_any(path)
-    if not joins_bundle or has_loop(board, bundle.union(path)) { continue }
+    if not form_one_bundle(board, bundle.union(path)) { continue }
     bundle.add_all(path)
     for channel in path { rooms[channel] += wire.gauge }
     legs.push(Leg { from: wire.from, to: wire.to, area: wire.gauge })
@@ -178,4 +189,27 @@ test "a group is routed if its wires' shortest paths form one bundle that has ro
 
   expect plan_group(board, Group { legs }, rooms) is :fits(_)
   expect plan_group(board, Group { legs: legs.reversed() }, rooms) is :fits(_)
+}
+
+test "a group only leaves its trunk if that's blocked, for shortest paths that form one bundle" (
+  spare: GridCapacities,
+  wires: GridWires,
+) {
+  board = uneven_board()
+  var rooms = spare.map(room => Area(room / 3)), loads: Loads = Map(), legs = List<Leg>()
+  for wire in wires {
+    for channel in shortest_path(board, wire) {
+      rooms[channel] += wire.gauge
+      loads.get_or_insert(channel, 0) += wire.gauge
+    }
+
+    legs.push(Leg { from: wire.from, to: wire.to, area: wire.gauge })
+    planned = plan_group(board, Group { legs }, rooms)
+    on_trunk = fit_legs(board, Group { legs }, rooms, :bundle)
+    if on_trunk is :blocked(_) and form_one_bundle(board, Set.of(loads.keys())) {
+      expect planned is :fits(plan) and plan.loads == loads
+    } else {
+      expect planned == on_trunk
+    }
+  }
 }
