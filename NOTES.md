@@ -42,7 +42,9 @@
 - A group's wires are laid in the list's order, so the first one sets the trunk. If the wires that
   share a channel don't all fit in it, the whole group avoids that channel.
 - If that blocks a group, each of its wires tries its own shortest path. Those paths are used only
-  if they form one bundle: they hang together by shared channels, and never part and meet again.
+  if they form one bundle: they form no loop, and all hang together by shared channels or pegs,
+  whether those are the wires' ends or pegs that they pass. A wire whose two ends are the same peg
+  needn't touch the others. Otherwise the report names the channels that blocked the trunk.
 - A group's detour is that of its wire with the longest one. Of equal detours, the group that's
   earlier in the list is ripped up first.
 - In each round, the groups that have been blocked the longest are routed first.

@@ -142,18 +142,15 @@ fn Plan.add(edit self, take route: Route, area: Area) {
   @routes.push(route)
 }
 
-// Whether the routes form no loop, and hang together by the channels that they share.
+// Whether the routes form no loop, and hang together by the pegs that they share. A route that has
+// no channels needn't touch the others.
 fn Plan.is_one_bundle(self, board: Board) -> Bool {
-  var pegs = graph.UnionFind.new(), bundles = graph.UnionFind.new()
+  var pegs = graph.UnionFind.new()
   for channel, _ in @loads {
     if not pegs.union(board.channels[channel].from, board.channels[channel].to) { return false }
   }
 
-  for route in @routes {
-    for channel in route.channels { _ = bundles.union(route.channels[0], channel) }
-  }
-
-  Set.of(@loads.map((channel, _) => bundles.find(channel))).size <= 1
+  Set.of(@loads.map((channel, _) => pegs.find(board.channels[channel].from))).size <= 1
 }
 
 // A channel costs its length if it has room for `area`, and is closed otherwise.

@@ -79,10 +79,13 @@ test "a fork's wires share their trunk, even if each has another way that's as s
   expect routes(board, ["w,a0,e0,3,g", "x,a0,e2,1,g"]) == ["{trunk} e0", "{trunk} e2"]
 }
 
-test "a group isn't split up to make it fit" {
-  // Its wires would only have a peg in common.
-  expect routes(board_of(fork + [Text("f0 f2 2")]), ["w,c1,f0,2,g", "x,c1,f2,2,g"]).is_empty()
+test "a shared peg makes one bundle, and a wire that stays at its peg needn't touch it" {
+  board = board_of(fork + [Text("f0 f2 2")])
+  expect routes(board, ["w,c1,f0,2,g", "x,c1,f2,2,g"]) == ["c1 f0", "c1 f2"]
+  expect routes(board, ["v,a1,a1,2,g", "w,c1,f0,2,g", "x,c1,f2,2,g"]) == ["a1", "c1 f0", "c1 f2"]
+}
 
+test "a group isn't split up to make it fit" {
   // They'd share a trunk, and then part and meet again, since the shortcut only holds the thin one.
   board = board_of(["a0 b0 3", "b0 d0 1", "b0 c1 2", "c1 d0 2", "d0 e0 3", "e0 f0 1"])
   expect routes(board, ["w,a0,e0,2,g", "x,a0,f0,1,g"]).is_empty()
