@@ -79,6 +79,18 @@ test "a fork's wires share their trunk, even if each has another way that's as s
   expect routes(board, ["w,a0,e0,3,g", "x,a0,e2,1,g"]) == ["{trunk} e0", "{trunk} e2"]
 }
 
+test "a wire takes its own shortest path, even if its group's is only 0.02 mm longer" {
+  board = Board.parse(
+    samples.placed_board_file(
+      ["A 0 0", "J 100 0", "K 200 0", "B 300 0", "C 400 2.1"],
+      ["A J 5", "J K 5", "K B 5", "B C 5", "A C 5"],
+      [4],
+    )
+  )
+
+  expect routes(board, ["w,A,B,4,g", "x,A,C,4,g"]) == ["A J K B", "A C"]
+}
+
 test "a shared peg makes one bundle, and a wire that stays at its peg needn't touch it" {
   board = board_of(fork + [Text("f0 f2 2")])
   expect routes(board, ["w,c1,f0,2,g", "x,c1,f2,2,g"]) == ["c1 f0", "c1 f2"]
