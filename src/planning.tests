@@ -228,3 +228,21 @@ test "a group only leaves its trunk if that's blocked, for shortest paths that f
     }
   }
 }
+
+test "a wire's own path is a shortest one, however nearly another is as short" (
+  offsets: [samples.SmallCapacity; 9],
+  wires: GridWires,
+) {
+  // The pegs are almost in line, so the ways between two differ by hundredths of a millimetre.
+  pegs = List.filled_by(9, peg => "p{peg} {peg * 1000} {offsets[peg]}")
+  channels = List.filled_by(8, peg => "p{peg} p{peg + 1} 99")
+    + List.filled_by(5, peg => "p{peg} p{peg + 4} 99")
+  board = Board.parse(samples.placed_board_file(pegs, channels, []))
+  legs = wires.map(wire => Leg { from: wire.from, to: wire.to, area: wire.gauge })
+  rooms = board.channels.map(channel => channel.capacity)
+  :fits(plan) = fit_legs(board, Group { legs }, rooms, :shortest_path) else panic("there's room")
+  for i, leg in legs {
+    expect least_length(board, leg.from, leg.to, _ => true)
+      == plan.routes[i].channels.sum(channel => Int(board.channels[channel].length))
+  }
+}
