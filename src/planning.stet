@@ -3,7 +3,7 @@ import graph
 import ./board { Board }
 import ./fill { Area }
 import ./reservations { Loads }
-import ./search { Route }
+import ./search { Outcome, Route }
 import ./wires { Group, Leg }
 
 // There's a route for each of the group's legs, in order.
@@ -108,11 +108,7 @@ fn lay_legs(
 
     var costs = costs_for(board, leg.area, rooms)
     for channel, _ in too_tight { costs[channel] = none }
-    for channel, _ in plan.loads {
-      costs[channel] = preference.shared_cost(board.channels[channel].length)
-    }
-
-    match search.cheapest_route(board, leg.from, leg.to, costs) {
+    match plan.next_route(board, leg, costs, preference) {
       :found(route) => plan.add(route, leg.area)
       :walled_off(wall) => return :blocked(wall.map(channel => {
         Blocker { channel, needed: too_tight.get(channel) else leg.area }
@@ -121,6 +117,36 @@ fn lay_legs(
   }
 
   :fits(plan)
+}
+
+// Finds a leg's route, given what the channels cost that the plan doesn't use yet.
+fn Plan.next_route(
+  self,
+  board: Board,
+  leg: Leg,
+  take costs: List<u32?>,
+  preference: Preference,
+) -> Outcome {
+  claim if result is :found(route) { route.connects(board, leg.from, leg.to) }
+
+  for channel, _ in @loads {
+    costs[channel] = preference.shared_cost(board.channels[channel].length)
+  }
+
+  outcome = search.cheapest_route(board, leg.from, leg.to, costs)
+  :found(preferred) = outcome else return outcome
+  if preference is :bundle or not preferred.channels.any(channel => @loads.has(channel)) {
+    return outcome
+  }
+
+  // Sharing is only meant to break a tie, but what it saves adds up, and can hide a shorter path.
+  for channel, _ in @loads { costs[channel] = board.channels[channel].length }
+  plain = search.cheapest_route(board, leg.from, leg.to, costs)
+  if plain is :found(route) and route.length(board) < preferred.length(board) {
+    plain
+  } else {
+    outcome
+  }
 }
 
 fn Plan.add(edit self, take route: Route, area: Area) {

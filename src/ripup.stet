@@ -10,8 +10,7 @@ pub data Candidate { group: Size, plan: Plan, detour: Int }
 
 // How far a route runs beyond the straight line between its ends.
 fn detour(board: Board, route: Route) -> Int {
-  length = route.channels.sum(channel => Int(board.channels[channel].length))
-  length - board.straight_length(route.pegs[0], route.pegs[route.pegs.size - 1])
+  route.length(board) - board.straight_length(route.pegs[0], route.pegs[route.pegs.size - 1])
 }
 
 fn longest_detour(board: Board, plan: Plan) -> Int {

@@ -12,6 +12,10 @@ pub spec fn Route.connects(self, board: Board, from: Int, to: Int) -> Bool {
     and every i in 0..@channels.size { board.joins(@channels[i], @pegs[i], @pegs[i + 1]) }
 }
 
+pub fn Route.length(self, board: Board) -> Int {
+  @channels.sum(channel => Int(board.channels[channel].length))
+}
+
 // A wall is a set of closed channels that every way between the pegs has to cross, with none to
 // spare. It's empty if no channels join the pegs at all.
 pub type Outcome = found(Route) | walled_off(List<Size>)
