@@ -60,6 +60,7 @@ are scattered all over a crowded board are much slower: 900 such wires on 6,000 
 - The report has one entry for each wire, in order, and a group's wires are all routed or all
   unrouted.
 - A routed wire runs along the board's channels from its first end peg to its second.
+- A group's wires that have the same ends take the same path, whichever way round they're listed.
 - A group's plan asks each channel for exactly the sum of its wires that run there, and for no more
   room than the channel said it had.
 - A task adds its group to every channel of the plan, once each, or to none, and to none only if one

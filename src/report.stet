@@ -29,6 +29,20 @@ pub fn Report.of(board: Board, list: WireList, layout: Layout) -> Report {
     if result.wires[i] is :routed(routed) { runs_end_to_end(board, wire, routed.pegs) }
   }
 
+  // A group's wires that have the same ends take the same path, whichever way round they're listed.
+  claim every i, a in list.wires {
+    every j, b in list.wires {
+      if a.group == b.group
+          and result.wires[i] is :routed(first)
+          and result.wires[j] is :routed(second) {
+        (if (a.from, a.to) == (b.from, b.to) { first.pegs == second.pegs })
+          and (if a.from != a.to and (a.from, a.to) == (b.to, b.from) {
+            first.pegs == second.pegs.reversed()
+          })
+      }
+    }
+  }
+
   // A wire is reported as routed exactly when its whole group is.
   claim every i, wire in list.wires {
     (result.wires[i] is :routed(_)) == (layout.attempts[wire.group] is :fits(_))
