@@ -30,17 +30,23 @@ if the report couldn't be written. If it's piped to a program that stops reading
 ## Input
 - **The board** is JSON, like [example/board.json](example/board.json). It has each gauge's
   cross-section, the pegs with their positions in millimetres, and the channels between them with
-  their capacities. Cross-sections and capacities are whole square hundredths of a millimetre.
+  their capacities. Cross-sections and capacities are whole numbers, in units of 0.01 mm².
 - **The wire list** is CSV, like [example/wires.csv](example/wires.csv). A wire with a blank group
   travels alone.
 
 ## How it routes
 Each task takes a group, finds a shortest path over the channels that have room, and claims the whole
 path in one step. A group's wires that have the same ends take the same path, and others branch off
-the group's bundle. If some groups are blocked, the next round rips up the longest detours that are
-in their way, routes the blocked groups, and then routes the ripped-up ones again. The report is of
-the round that routed the most wires. This is a heuristic, so it can give up on a list that could be
-made to fit.
+the group's trunk. If that doesn't fit, they take their own shortest paths, so long as those form no
+loop and all hang together by shared pegs or channels.
+
+If some groups are blocked, the next round rips up the longest detours that are in their way, routes
+the blocked groups, and then routes the ripped-up ones again. The report is of the round that routed
+the most wires. This is a heuristic, so it can give up on a list that could be made to fit.
+
+A group with several different ends can be given up although some layout would hold it. More room,
+or another order of its rows, can change that either way. If you need two wires in the same channels
+all the way, give them the same end pegs and the same group.
 
 - `--rounds N` is the most rounds to try, counting the first. The default is 20.
 - `--tasks N` is the most groups to route at once. Tasks compete for room, so two runs may give
@@ -89,7 +95,9 @@ other tasks see or do between them. None says that a wire which could be routed 
   script checks that groups really race on real threads.
 - Paths are shortest, the blocking channels are really in the way, and the reason for giving up is
   the right one.
-- A group fits if its wires' shortest paths form one bundle that has room.
+- A group that can't follow its trunk takes its wires' shortest paths if they have room, form no
+  loop and hang together, even by a single peg. If they form a loop or don't all touch, it's
+  blocked. Where a wire has several equally short paths, only one of them is tried.
 - Measuring a detour, and choosing which of the ranked groups to rip up.
 - The round limit, when the rounds end early, and which round is reported.
 - With one task and enough rounds, each group whose wires have the same ends has a turn on the

@@ -1,6 +1,6 @@
 // What one channel holds. Every change to a channel's fill goes through this module.
 
-// A cross-section, in whole square hundredths of a millimetre.
+// A cross-section, in whole units of 0.01 mm².
 pub type Area = Int where it >= 0
 
 pub type Fill {
