@@ -3,7 +3,7 @@ import graph
 import ./board { Board }
 import ./fill { Area }
 import ./reservations { Loads }
-import ./search { Outcome, Route }
+import ./search { Route }
 import ./wires { Group, Leg }
 
 // There's a route for each of the group's legs, in order.
@@ -108,7 +108,15 @@ fn lay_legs(
 
     var costs = costs_for(board, leg.area, rooms)
     for channel, _ in too_tight { costs[channel] = none }
-    match plan.next_route(board, leg, costs, preference) {
+    for channel, _ in plan.loads {
+      costs[channel] = preference.shared_cost(board.channels[channel].length)
+    }
+
+    // Sharing is only meant to break a tie, but what it saves adds up, and can hide a shorter path.
+    // That stops mattering once the group has to leave its shortest paths, to go around a channel.
+    may_hide_shortest = preference is :shortest_path and too_tight.is_empty() and done > 0
+    match search.cheapest_route(board, leg.from, leg.to, costs) {
+      :found(route) if may_hide_shortest => plan.add(shorten(board, leg, rooms, route), leg.area)
       :found(route) => plan.add(route, leg.area)
       :walled_off(wall) => return :blocked(wall.map(channel => {
         Blocker { channel, needed: too_tight.get(channel) else leg.area }
@@ -119,33 +127,14 @@ fn lay_legs(
   :fits(plan)
 }
 
-// Finds a leg's route, given what the channels cost that the plan doesn't use yet.
-fn Plan.next_route(
-  self,
-  board: Board,
-  leg: Leg,
-  take costs: List<u32?>,
-  preference: Preference,
-) -> Outcome {
-  claim if result is :found(route) { route.connects(board, leg.from, leg.to) }
+// Returns a shortest route that has room for the leg, or the given one if that's as short.
+fn shorten(board: Board, leg: Leg, rooms: [Area], take route: Route) -> Route {
+  proved require route.connects(board, leg.from, leg.to)
+  claim result.connects(board, leg.from, leg.to)
 
-  for channel, _ in @loads {
-    costs[channel] = preference.shared_cost(board.channels[channel].length)
-  }
-
-  outcome = search.cheapest_route(board, leg.from, leg.to, costs)
-  :found(preferred) = outcome else return outcome
-  if preference is :bundle or not preferred.channels.any(channel => @loads.has(channel)) {
-    return outcome
-  }
-
-  // Sharing is only meant to break a tie, but what it saves adds up, and can hide a shorter path.
-  for channel, _ in @loads { costs[channel] = board.channels[channel].length }
-  plain = search.cheapest_route(board, leg.from, leg.to, costs)
-  if plain is :found(route) and route.length(board) < preferred.length(board) {
-    plain
-  } else {
-    outcome
+  match search.cheapest_route(board, leg.from, leg.to, costs_for(board, leg.area, rooms)) {
+    :found(shortest) if shortest.length(board) < route.length(board) => shortest
+    else => route
   }
 }
 
