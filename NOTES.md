@@ -42,10 +42,11 @@
   than its own shortest path.
 - A group's wires are laid in the list's order, so the first one sets the trunk. If the wires that
   share a channel don't all fit in it, the whole group avoids that channel.
-- If that blocks a group, each of its wires tries its own shortest path. Those paths are used only
-  if they form one bundle: they form no loop, and all hang together by shared channels or pegs,
-  whether those are the wires' ends or pegs that they pass. A wire whose two ends are the same peg
-  needn't touch the others. Otherwise the report names the channels that blocked the trunk.
+- If that blocks a group, each of its wires tries its own shortest path, and again the group avoids
+  any channel that's too tight. Those paths are used only if they form one bundle: they form no
+  loop, and all hang together by shared channels or pegs, whether those are the wires' ends or pegs
+  that they pass. A wire whose two ends are the same peg needn't touch the others. If the paths
+  aren't used, the report names the channels that blocked the trunk.
 - A group is never broken into parts that don't touch just to make it fit. Wires whose first layout,
   along the trunk, already leaves them apart are still routed apart. That happens if they're far
   from each other, or the channels between them are full.

@@ -95,9 +95,9 @@ other tasks see or do between them. None says that a wire which could be routed 
   script checks that groups really race on real threads.
 - Paths are shortest, the blocking channels are really in the way, and the reason for giving up is
   the right one.
-- A group that can't follow its trunk takes its wires' shortest paths if they have room, form no
-  loop and hang together, even by a single peg. If they form a loop or don't all touch, it's
-  blocked. Where a wire has several equally short paths, only one of them is tried.
+- If a group's trunk doesn't fit, and its wires' shortest paths have room, it takes those just when
+  they form no loop and hang together, even by a single peg. Where a wire has several equally short
+  paths, only one of them is tried.
 - Measuring a detour, and choosing which of the ranked groups to rip up.
 - The round limit, when the rounds end early, and which round is reported.
 - With one task and enough rounds, each group whose wires have the same ends has a turn on the
