@@ -1,16 +1,10 @@
 # Notes
 
 ## Open questions
-- **Should a blocked group try more than one of a wire's equally short paths?** Each wire tries just
-  one, which shares the most with the wires before it. So on a regular grid, a group can be given up
-  although another choice of shortest paths would hold it. Take a square with corners A, B, D and C,
-  whose sides hold 500, and wires of 400 from A to B and from A to D. `A B` and `A C D` would fit,
-  but the second wire tries `A B D`. Trying the others would be a further way of planning, which
-  isn't wanted, so for now rule 7 goes by the path that each wire tries.
-- **Does a trunk that has moved still count as the group's first layout?** A trunk moves as a whole
-  to avoid a channel that's too tight, and can end up too far away for a later wire to follow. For
-  now that counts as the first layout, so those wires are routed apart. If it doesn't, such a group
-  should be given up.
+- **With `--keep`, is a group taken up as soon as its new wires overfill one of its old channels?**
+  They may overfill a new channel in the same try, and going around that one can take them off the
+  old one too. For now they go around it first, since that moves fewer wires, and the group is taken
+  up only when its old channels are the only ones that are too tight.
 
 ## Rules that must always hold
 1. No channel ever holds more than its capacity, at any step of any task.
@@ -22,7 +16,11 @@
    those with the same ends take the same path.
 6. The fill that's reported for a channel is the sum of the wires that are reported to run in it.
 7. A group is routed on an empty board if its wires' shortest paths have room, form no loop and hang
-   together, even by a single peg.
+   together, even by a single peg. Of a wire's equally short paths, this goes by the one it tries.
+8. With `--keep`, a group that stays is reported on its old routes, with any number of tasks or
+   rounds. So if neither the board nor the list has changed, no routed wire moves or is lost.
+9. `changes` names exactly the wires whose routes differ between the two reports.
+10. Rules 1 to 7 hold whatever the old report holds.
 
 ## Other rules
 - The board file lists each gauge's cross-section, and the unit of cross-section is 0.01 mm².
@@ -47,16 +45,39 @@
   loop, and all hang together by shared channels or pegs, whether those are the wires' ends or pegs
   that they pass. A wire whose two ends are the same peg needn't touch the others. If the paths
   aren't used, the report names the channels that blocked the trunk.
+- A wire tries just one of its equally short paths, which shares the most with the wires before it.
+  So on a regular grid, a group can be given up although another choice of them would hold it.
 - A group is never broken into parts that don't touch just to make it fit. Wires whose first layout,
   along the trunk, already leaves them apart are still routed apart. That happens if they're far
   from each other, or the channels between them are full.
+- A trunk that has moved to avoid a tight channel is still the first layout, even if it ends up too
+  far away for a later wire to follow.
 - A group's detour is that of its wire with the longest one. Of equal detours, the group that's
   earlier in the list is ripped up first.
 - In each round, the groups that have been blocked the longest are routed first.
-- Nothing is ripped up for a group that would be blocked even on the empty board, and the rounds end
-  early if only such groups are left, and never otherwise.
+- Nothing is ripped up for a group that would be blocked even on the empty board, or with `--keep`,
+  by just the groups that stay. The rounds end early if only such groups are left, and never
+  otherwise.
 - The longest detours are lifted until a way is found for a blocked group, and those that are in
   that way are ripped up. If the way can't be found again with just those gone, all that were lifted
   are ripped up.
 - The channels that are named as blocking are the same for a whole group. They form one wall between
   the ends of one of its wires, the one nearest that wire's start. There may be more behind it.
+
+## Other rules for `--keep`
+- Of the old report, only each wire's `status` and `wire` are read, and a routed one's `pegs`. It's
+  refused if it isn't of that form, or names a wire twice. Its names are matched exactly as written.
+- A wire's old route stands if it joins the wire's present ends, either way round, along channels
+  that the board still has, and passes no peg twice. Any other, even one with no pegs or with
+  unknown ones, is no error: the wire is laid as a new one, but counts as routed before.
+- Groups are taken in the order of their first rows. A group's standing routes are set down if they
+  form no loop and fit in the room left, at today's gauges. They needn't touch each other. Otherwise
+  none is set down, and the group is routed afresh, as is one with no standing route.
+- A route of just one peg stands like any other, so it's enough for its group to be set down.
+- When that's done for every group, those that were set down get their other wires, in the same
+  order. The old routes are the trunk, wherever their rows are in the list. The other wires follow
+  it, and don't try their own shortest paths. If they can't all fit with the old routes unmoved, the
+  whole group is taken up and routed afresh, and later groups' other wires can use its room.
+- The groups that are then on the board stay, and are never ripped up, not even for a group that was
+  routed before.
+- `changes` is in the list's order, and then has the removed wires in the old report's order.
