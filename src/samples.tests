@@ -40,6 +40,18 @@ pub fn wires_of(board: Board, rows: [Text]) -> WireList {
   WireList.parse(wire_file(rows), board) catch e { panic("a bad sample list: {e.message}") }
 }
 
+// Returns an earlier report. Each wire is written as its name and its pegs, as in "w a0 b0", and
+// one with no pegs is unrouted.
+pub fn report_file(routes: [Text]) -> Text {
+  "\{\"wires\":[{routes.map(route => wire_entry(route)).join(",")}]}"
+}
+
+fn wire_entry(route: Str) -> Text {
+  words = route.words().map(word => "\"{word}\"")
+  if words.size == 1 { return "\{\"status\":\"unrouted\",\"wire\":{words[0]}}" }
+  "\{\"status\":\"routed\",\"wire\":{words[0]},\"pegs\":[{words[1..].join(",")}]}"
+}
+
 // Returns a board file and a wire list that take exactly this many rounds with one task. There are
 // that many ways between two pegs, each longer and tighter than the last, and each holds one wire.
 // The thickest wire comes last and only fits the first way. So each round moves one wire to the way
