@@ -110,6 +110,11 @@ fn distance(a: Peg, b: Peg) -> u32 {
 
 pub fn Board.find_peg(self, name: Str) -> Size? { @peg_numbers.get(name) }
 
+pub fn Board.find_channel(self, a: Size, b: Size) -> Size? {
+  position = try @network.successors(a).find_where(peg => peg == b)
+  Size(@network.out_edges(a)[position])
+}
+
 // Whether channels lead from one peg to the other, however little they hold.
 pub fn Board.are_connected(self, a: Size, b: Size) -> Bool { @islands[a] == @islands[b] }
 

@@ -1,6 +1,7 @@
 // The earlier report that a revised harness is laid out from.
 import json { Json }
-import ./board { InvalidInput }
+import ./board { Board, InvalidInput }
+import ./search { Route }
 
 // The pegs of each wire that was routed, in the report's order. They go by name, since they may not
 // be on today's board.
@@ -33,4 +34,16 @@ fn Entry.name(self) -> Str {
     :routed(routed) => routed.wire
     :unrouted(unrouted) => unrouted.wire
   }
+}
+
+// Returns a wire's old route, turned to start at `from`, if it still stands between these pegs.
+pub fn Earlier.standing_route(self, board: Board, wire: Str, from: Size, to: Size) -> Route? {
+  var pegs = List<Size>()
+  for name in try @routes.get(wire) { pegs.push(try board.find_peg(name)) }
+  if pegs.first() != from { pegs.reverse() }
+  if pegs.first() != from or pegs.last() != to or Set.of(pegs).size < pegs.size { return none }
+
+  var channels = List<Size>()
+  for i in 1..pegs.size { channels.push(try board.find_channel(pegs[i - 1], pegs[i])) }
+  Route { pegs, channels }
 }

@@ -1,4 +1,4 @@
-import ./samples { report_file }
+import ./samples { board_of, earlier_of, report_file }
 
 fn complaint(text: Str) -> Text {
   _ = Earlier.parse(text) catch e { return e.message.unquoted() }
@@ -42,4 +42,44 @@ test "a report of another form is refused, with the place that's wrong" {
   expect complaint(good.replace(`["a0","b0"]`, "null")).contains("wires[1].pegs")
   expect complaint(good.replace(`"b0"`, "7")).contains("wires[1].pegs[1]")
   expect Earlier.parse(each("", "[]", "[[]]", good[..20], good + "x")) fails InvalidInput { .. }
+}
+
+// A square from a0 (peg 0) round to a1 (peg 3), with a tail from b1 (peg 2) to c1 (peg 4).
+fn square() -> Board {
+  board_of(["a0 b0 0", "b1 b0 0", "b1 a1 0", "a0 a1 0", "b1 c1 0"])
+}
+
+test "a route stands either way round, and needn't be shortest" {
+  earlier = earlier_of([each("w a0 b0 b1 a1", "w a1 b1 b0 a0")])
+  expect earlier.standing_route(square(), "w", 0, 3)
+    == Route { pegs: [0, 1, 2, 3], channels: [0, 1, 2] }
+}
+
+test "a route doesn't stand with other ends, a missing peg or channel, or a peg that's repeated" {
+  route = each(
+    "w",
+    "x a0 a1",
+    "W a0 a1",
+    "w a0",
+    "w a0 b0",
+    "w b1 a1",
+    "w a0 a1 b1",
+    "w a0 z9 a1",
+    "w A0 a1",
+    "w a0 b1 a1",
+    "w a0 a0 a1",
+    "w a0 b0 a0 a1",
+    "w a0 b0 b1 c1 b1 a1",
+  )
+
+  expect earlier_of([route]).standing_route(square(), "w", 0, 3) is none
+}
+
+test "only a single peg stands for a wire whose two ends are the same" {
+  expect earlier_of(["w a0"]).standing_route(square(), "w", 0, 0)
+    == Route { pegs: [0], channels: [] }
+  expect earlier_of([each("w b0", "w a0 a0", "w a0 b0 b1 a1 a0")])
+      .standing_route(square(), "w", 0, 0)
+    is none
+  expect Earlier { routes: Map.of_pairs([("w", [])]) }.standing_route(square(), "w", 0, 0) is none
 }

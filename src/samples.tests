@@ -1,5 +1,6 @@
 // Boards and wire lists for the tests.
 import ./board { Board }
+import ./earlier { Earlier }
 import ./wires { WireList }
 
 // Returns a board file. Each channel is written as in "a0 b0 10", which joins those pegs and has a
@@ -50,6 +51,10 @@ fn wire_entry(route: Str) -> Text {
   words = route.words().map(word => "\"{word}\"")
   if words.size == 1 { return "\{\"status\":\"unrouted\",\"wire\":{words[0]}}" }
   "\{\"status\":\"routed\",\"wire\":{words[0]},\"pegs\":[{words[1..].join(",")}]}"
+}
+
+pub fn earlier_of(routes: [Text]) -> Earlier {
+  Earlier.parse(report_file(routes)) catch e { panic("a bad sample report: {e.message}") }
 }
 
 // Returns a board file and a wire list that take exactly this many rounds with one task. There are
