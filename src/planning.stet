@@ -61,6 +61,14 @@ pub fn plan_group(board: Board, group: Group, rooms: [Area]) -> Attempt {
   if direct is :fits(plan) and plan.is_one_bundle(board) { direct } else { attempt }
 }
 
+// The routes that some of a group's legs already have and must keep, by each leg's position.
+pub type FixedRoutes = Map<Size, Route>
+
+// Plans a group whose trunk is already laid. The fixed routes must form no loop.
+pub fn plan_around(board: Board, group: Group, rooms: [Area], fixed: FixedRoutes) -> Plan? {
+  if fit_legs(board, group, rooms, :bundle, fixed) is :fits(plan) { plan } else { none }
+}
+
 // What a leg follows, once the earlier ones are laid.
 type Preference = bundle | shortest_path
 
@@ -72,7 +80,13 @@ fn Preference.shared_cost(self, length: u32) -> u32 {
   }
 }
 
-fn fit_legs(board: Board, group: Group, rooms: [Area], preference: Preference) -> Attempt {
+fn fit_legs(
+  board: Board,
+  group: Group,
+  rooms: [Area],
+  preference: Preference,
+  fixed: FixedRoutes = Map(),
+) -> Attempt {
   claim result.is_sound(board, group)
   claim if result is :fits(plan) {
     every channel, area in plan.loads { area <= rooms[channel] }
@@ -82,32 +96,47 @@ fn fit_legs(board: Board, group: Group, rooms: [Area], preference: Preference) -
   // much, the whole group goes around it, since taking some legs out would split the bundle.
   var too_tight: Loads = Map()
   loop {
-    attempt = lay_legs(board, group, rooms, too_tight, preference)
+    attempt = lay_legs(board, group, rooms, too_tight, preference, fixed)
     :fits(plan) = attempt else return attempt
     if plan.loads.all((channel, area) => area <= rooms[channel]) { return attempt }
+
+    known_count = too_tight.size
     for channel, area in plan.loads {
       if area > rooms[channel] { too_tight[channel] = area }
+    }
+
+    // Only a fixed route's channels are used again after they've been found too tight.
+    if too_tight.size == known_count {
+      return :blocked(too_tight.map((channel, needed) => Blocker { channel, needed }))
     }
   }
 }
 
-// Routes the legs in turn.
+// Routes the legs in turn. Each follows all the fixed routes, even those of later legs.
 fn lay_legs(
   board: Board,
   group: Group,
   rooms: [Area],
   too_tight: Loads,
   preference: Preference,
+  fixed: FixedRoutes,
 ) -> Attempt {
   claim result.is_sound(board, group)
 
+  fixed_channels = fixed.values().flat_map(route => route.channels)
   var plan = Plan { routes: [], loads: Map() }
   for done, leg in group.legs {
     invariant plan.connects(board, group.legs[..done])
     invariant plan.has_whole_loads(group.legs[..done])
 
+    if fixed.get(done) is some(route) {
+      plan.add(route, leg.area)
+      continue
+    }
+
     var costs = costs_for(board, leg.area, rooms)
     for channel, _ in too_tight { costs[channel] = none }
+    for channel in fixed_channels { costs[channel] = 0 }
     for channel, _ in plan.loads {
       costs[channel] = preference.shared_cost(board.channels[channel].length)
     }

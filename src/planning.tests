@@ -1,6 +1,6 @@
 import ./samples {
-  GridCapacities, GridPeg, GridWire, GridWires, board_of, grid_of, grid_wires_of, least_length,
-  wires_of,
+  GridCapacities, GridPeg, GridWire, GridWires, board_of, earlier_of, grid_of, grid_wires_of,
+  least_length, wires_of,
 }
 import ./wires { Leg }
 
@@ -245,4 +245,46 @@ test "a wire's own path is a shortest one, however nearly another is as short" (
     expect least_length(board, leg.from, leg.to, _ => true)
       == plan.routes[i].channels.sum(channel => Int(board.channels[channel].length))
   }
+}
+
+// Plans the list's first group around its wires' old routes, and returns each leg's pegs.
+fn routes_around(board: Board, rows: [Text], old_routes: [Text]) -> List<Text> {
+  list = wires_of(board, rows)
+  var fixed: FixedRoutes = Map()
+  for wire in list.wires {
+    fixed[wire.leg] =
+      earlier_of(old_routes).standing_route(board, wire.name, wire.from, wire.to) else continue
+  }
+
+  rooms = board.channels.map(channel => channel.capacity)
+  plan = plan_around(board, list.groups[0], rooms, fixed) else return []
+  plan.routes.map(route => route.pegs.map(peg => board.pegs[peg].name).join(" "))
+}
+
+test "a fixed route is the trunk, even for a wire that's listed before it" {
+  expect routes_around(rails(9, 9), one_on_each_rail, ["x a1 f1"]) == ["a0 a1 f1 f0", "a1 f1"]
+}
+
+test "a fixed trunk that's too tight doesn't move, and no wire leaves it" {
+  expect routes_around(rails(4, 9), one_on_each_rail, ["w a0 f0"]).is_empty()
+
+  board = board_of(fork + [Text("f0 f2 2")])
+  expect routes_around(board, ["w,c1,f0,2,g", "x,c1,f2,2,g"], ["w c1 f0"]).is_empty()
+}
+
+test "a wire joins fixed routes that don't touch, and makes no loop" {
+  expect routes_around(rails(9, 9), one_on_each_rail + [Text("y,a0,a1,1,g")], [
+    "w a0 f0", "x a1 f1",
+  ]) == ["a0 f0", "a1 f1", "a0 a1"]
+  expect routes_around(
+    rails(9, 9),
+    one_on_each_rail + ["y,a0,a1,1,g", "z,f0,f1,1,g"].map(row => Text(row)),
+    ["w a0 f0", "x a1 f1"],
+  ) == ["a0 f0", "a1 f1", "a0 a1", "f0 a0 a1 f1"]
+}
+
+test "new wires go around a new channel that's too tight, which may spare a fixed one too" {
+  board = board_of(["a0 e0 {each(1, 9)}", "a0 a1 3", "a1 e1 9", "e0 e1 9", "e1 f1 9"])
+  expect routes_around(board, ["w,a0,e0,1,g", "x,a1,e1,2,g", "y,a1,f1,2,g"], ["w a0 e0"])
+    == ["a0 e0", "a1 e1", "a1 e1 f1"]
 }
