@@ -189,12 +189,20 @@ fn Plan.add(edit self, take route: Route, area: Area) {
 // Whether the routes form no loop, and hang together by the pegs that they share. A route that has
 // no channels needn't touch the others.
 fn Plan.is_one_bundle(self, board: Board) -> Bool {
+  var pegs = join_pegs(board, @loads) else return false
+  Set.of(@loads.map((channel, _) => pegs.find(board.channels[channel].from))).size <= 1
+}
+
+pub fn forms_loop(board: Board, loads: Loads) -> Bool { join_pegs(board, loads) is none }
+
+// Returns the sets of pegs that the loaded channels join, or none if those form a loop.
+fn join_pegs(board: Board, loads: Loads) -> graph.UnionFind? {
   var pegs = graph.UnionFind.new()
-  for channel, _ in @loads {
-    if not pegs.union(board.channels[channel].from, board.channels[channel].to) { return false }
+  for channel, _ in loads {
+    if not pegs.union(board.channels[channel].from, board.channels[channel].to) { return none }
   }
 
-  Set.of(@loads.map((channel, _) => pegs.find(board.channels[channel].from))).size <= 1
+  pegs
 }
 
 // A channel costs its length if it has room for `area`, and is closed otherwise.

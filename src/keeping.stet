@@ -1,0 +1,61 @@
+// Decides which groups stay on their old routes, and plans their other wires. Nothing is claimed
+// here.
+import ./board { Board }
+import ./earlier { Earlier }
+import ./fill { Area }
+import ./planning { FixedRoutes, Plan }
+import ./reservations { Loads }
+import ./wires { WireList }
+
+// The plan of each group that stays, by the group's number.
+pub type Staying = Map<Size, Plan>
+
+// A group's standing routes, and the room that just those wires take.
+data Standing { routes: FixedRoutes = Map(), loads: Loads = Map() }
+
+pub fn plan_staying(board: Board, list: WireList, earlier: Earlier) -> Staying {
+  var rooms = board.channels.map(channel => channel.capacity), set_down = Map<Size, Standing>()
+  for number, found in find_standing(board, list, earlier) {
+    standing = found else continue
+    if standing.can_be_set_down(board, rooms) {
+      take_room(edit rooms, standing.loads)
+      set_down[number] = standing
+    }
+  }
+
+  // No group gets its other wires until all are set down, or those could push out an old route.
+  var staying: Staying = Map()
+  for number, standing in set_down {
+    for channel, area in standing.loads { rooms[channel] += area }
+    plan = planning.plan_around(board, list.groups[number], rooms, standing.routes) else continue
+    take_room(edit rooms, plan.loads)
+    staying[number] = plan
+  }
+
+  staying
+}
+
+// Returns each group's standing routes, or none if two of them join the same pegs by different
+// ways. That's a loop, and a leg can only have one route.
+fn find_standing(board: Board, list: WireList, earlier: Earlier) -> List<Standing?> {
+  var groups = List<Standing?>.filled(list.groups.size, Standing {})
+  for wire in list.wires {
+    leg = list.groups[wire.group].legs[wire.leg]
+    route = earlier.standing_route(board, wire.name, leg.from, leg.to) else continue
+    edit standing = groups[wire.group] else continue
+    for channel in route.channels { standing.loads.get_or_insert(channel, 0) += wire.area }
+    if standing.routes.get_or_insert(wire.leg, route) != route { groups[wire.group] = none }
+  }
+
+  groups
+}
+
+fn Standing.can_be_set_down(self, board: Board, rooms: [Area]) -> Bool {
+  not @routes.is_empty()
+    and not planning.forms_loop(board, @loads)
+    and @loads.all((channel, area) => area <= rooms[channel])
+}
+
+fn take_room(edit rooms: List<Area>, loads: Loads) {
+  for channel, area in loads { rooms[channel] -= area }
+}
