@@ -4,6 +4,8 @@ import cores
 import io
 import ./audit
 import ./board { Board, InvalidInput }
+import ./earlier { Earlier }
+import ./keeping
 import ./report { Report }
 import ./reservations { Segments }
 import ./router { Layout }
@@ -18,10 +20,11 @@ claim before Report.to_json(written) { audit.check(report: written) returned _ }
 claim before io.with_stdout(_) { audit.check returned _ }
 claim never uses Stdout except [io.with_stdout, cli.read, cli.report]  // cli prints the help.
 
-// A channel's fill only changes as part of a whole route, when a group is routed or ripped up.
+// A channel's fill only changes as part of a whole route, when a group is set down, routed or
+// ripped up.
 claim never uses Segments.add except [reservations.reserve]
 claim never uses Segments.remove except [reservations.release]
-claim never uses reservations.reserve except [router.route_group]
+claim never uses reservations.reserve except [router.set_down, router.route_group]
 claim never uses reservations.release except [router.Layout.reroute]
 
 type Count = Int where it >= 1
@@ -32,10 +35,15 @@ data Options {
   wires: cli.File,     // the wire list, as CSV
   rounds: Count = 20,  // route at most N times, ripping up between them
   tasks: Count?,       // route at most N groups at once (default: one for each core)
+  keep: cli.File?,     // keep the routes of this earlier report, and list what changed
 }
 
 Options is cli.Cli {
-  board as "BOARD", wires as "WIRES", rounds as "--rounds N", tasks as "--tasks N"
+  board as "BOARD",
+  wires as "WIRES",
+  rounds as "--rounds N",
+  tasks as "--tasks N",
+  keep as "--keep OLD.json"
 }
 
 table ExitCode  | number: u8 {
@@ -53,9 +61,11 @@ fn parse_file<T: Owned>(file: cli.File, parse: fn(Str) -> T fails InvalidInput) 
 fn route(options: Options) -> Report {
   board = parse_file(options.board, text => Board.parse(text))
   list = parse_file(options.wires, text => WireList.parse(text, board))
+  earlier = options.keep.map(file => parse_file(file, text => Earlier.parse(text)))
+  staying = keeping.plan_staying(board, list, earlier else Earlier {})
   if options.tasks is some(limit) { cores.at_most(limit) }
   layout = with Segments = reservations.empty_segments(board) {
-    router.route_all(board, list, options.rounds)
+    router.route_all(board, list, options.rounds, staying)
   }
 
   audited_report(board, list, layout)

@@ -2,10 +2,12 @@
 import json
 import sim
 import tasks
-import server/scenarios { CommandResult, run_command, start_command }
+import server/scenarios { CommandResult, run_command, start_command, write_file }
 import ./fill { Fill }
 import ./report { BlockerEntry, Unrouted, WireEntry }
-import ./samples { board_file, board_of, cascade_files, placed_board_file, wire_file, wires_of }
+import ./samples {
+  board_file, board_of, cascade_files, placed_board_file, report_file, wire_file, wires_of,
+}
 
 fn with_files(channels: [Text], rows: [Text], scene: fn()) {
   with_texts((board_file(channels), wire_file(rows)), scene)
@@ -19,6 +21,13 @@ fn with_texts(texts: (Text, Text), scene: fn()) {
     files: [("board", board.bytes), ("wires", wires.bytes)],
     scene,
   )
+}
+
+fn with_revision(board: Text, rows: [Text], old_report: Text, scene: fn()) {
+  with_texts((board, wire_file(rows)), () => {
+    write_file("old", old_report)
+    scene()
+  })
 }
 
 test "it reports each wire's pegs from its own first end, and each channel's fill" with scenarios {
@@ -215,6 +224,29 @@ test "a mistake names its file, and exits with 2" with scenarios {
   })
 }
 
+test "a wire that's kept stays on a detour, from its present first end" with scenarios {
+  board = board_file(["a0 b0 5", "a0 a1 5", "a1 b0 5"])
+  with_revision(board, ["w,a0,b0,2,"], report_file(["w b0 a1 a0"]), () => {
+    expect run_command("board wires --keep old").stdout.contains(`"pegs":["a0","a1","b0"]`)
+    expect run_command("board wires").stdout.contains(`"pegs":["a0","b0"]`)
+  })
+}
+
+test "a mistake in the old report names its file, and exits with 2" with scenarios {
+  with_revision(board_file(["a0 b0 5"]), [], report_file(["w a0", "horn a0 b0", "horn"]), () => {
+    expect run_command("board wires --keep old") == CommandResult {
+      exit_code: 2,
+      stderr: "formboard: \"old\": wire horn: it's listed twice\n",
+    }
+
+    expect run_command("board wires --keep x")
+      == CommandResult { exit_code: 2, stderr: "formboard: \"x\": no such file or folder\n" }
+
+    run = run_command("board wires --keep board")
+    expect run.exit_code == 2 and run.stdout.is_empty() and run.stderr.contains("wires")
+  })
+}
+
 test "a reader that goes away ends the tool with 141" with scenarios {
   with_files(["a0 b0 5"], [], () => {
     process = start_command("board wires")
@@ -253,5 +285,10 @@ test "damaged input is read or refused, with no panic or hang" (position: u16, n
   tasks.isolated(limits: tasks.Limits { cpu: :total(1s), memory: 1 << 28 }, () => {
     _ = Board.parse(damaged(board, position, new_byte)) catch _ {}
     _ = WireList.parse(damaged(wires, position, new_byte), Board.parse(board)) catch _ {}
+    _ = keeping.plan_staying(
+      Board.parse(board),
+      WireList.parse(wires, Board.parse(board)),
+      Earlier.parse(damaged(report_file(["w a0 b0", "x c1 b0 a0", "y"]), position, new_byte)),
+    ) catch _ {}
   })
 }

@@ -65,15 +65,15 @@ pub fn choose_victims(
   claim result.is_empty()
     or planning.plan_group(board, blocked, rooms_without(fills, result)) is :fits(_)
 
-  // An empty list can end the rounds, so it has to mean that ripping up everything wouldn't help.
+  // An empty list can end the rounds, so it has to mean that ripping up all of them wouldn't help.
   claim result.is_empty()
     == (ranked.is_empty()
       or planning.plan_group(board, blocked, rooms_without(fills, ranked)) is :blocked(_))
 
-  :fits(on_empty_board) =
+  :fits(with_all_lifted) =
     planning.plan_group(board, blocked, rooms_without(fills, ranked)) else return []
 
-  var too_few = 0, enough = ranked.size, plan = on_empty_board
+  var too_few = 0, enough = ranked.size, plan = with_all_lifted
   while enough - too_few > 1 {
     // The search never narrows down to no groups.
     invariant 0 <= too_few and min(1, ranked.size) <= enough <= ranked.size

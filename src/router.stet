@@ -2,7 +2,8 @@
 import cores
 import ./board { Board }
 import ./fill { Fill }
-import ./planning { Attempt }
+import ./keeping { Staying }
+import ./planning { Attempt, Plan }
 import ./reservations
 import ./ripup
 import ./wires { Group, WireList }
@@ -17,13 +18,26 @@ pub spec fn are_sound(attempts: [Attempt], board: Board, groups: [Group]) -> Boo
 }
 
 // Returns the first layout that routed the most wires, since a round can make things worse. The
-// caller provides `Segments`, with nothing claimed yet.
-pub fn route_all(board: Board, list: WireList, max_rounds: Int) -> Layout {
+// caller provides `Segments`, with nothing claimed yet. The staying groups have to fit together.
+pub fn route_all(
+  board: Board,
+  list: WireList,
+  max_rounds: Int,
+  staying: Staying = Map(),
+) -> Layout {
   require max_rounds >= 1
   claim are_sound(result.attempts, board, list.groups)
 
-  numbers = List.filled_by(list.groups.size, number => Size(number))
-  attempts = route_groups(board, list.groups, numbers)
+  var attempts = List<Attempt>.filled(list.groups.size, :blocked([]))  // Each is replaced below.
+  for number, plan in staying {
+    set_down(number, plan)
+    attempts[number] = :fits(plan)
+  }
+
+  numbers = List
+    .filled_by(list.groups.size, number => Size(number))
+    .filter(number => not staying.has(number))
+  for i, attempt in route_groups(board, list.groups, numbers) { attempts[numbers[i]] = attempt }
   var layout = Layout { attempts, fills: reservations.fills(board) }
   var best = layout
 
@@ -31,7 +45,7 @@ pub fn route_all(board: Board, list: WireList, max_rounds: Int) -> Layout {
   var waiting = numbers
   for _ in 1..max_rounds {
     blocked = waiting.filter(number => layout.attempts[number] is :blocked(_))
-    victims = choose_victims(board, list.groups, layout, blocked)
+    victims = choose_victims(board, list.groups, layout, blocked, staying)
     if victims.is_empty() { break }
     layout.reroute(board, list.groups, blocked, victims)
     waiting = blocked + victims
@@ -41,13 +55,23 @@ pub fn route_all(board: Board, list: WireList, max_rounds: Int) -> Layout {
   best
 }
 
+fn set_down(number: Size, plan: Plan) {
+  if not reservations.reserve(number, plan.loads) { panic("the groups that stay fit together") }
+}
+
 fn Layout.routed_count(self, list: WireList) -> Int {
   list.wires.count(wire => @attempts[wire.group] is :fits(_))
 }
 
 // Two blocked groups may count on the same victim's room. One of them then waits for a later round.
-fn choose_victims(board: Board, groups: [Group], layout: Layout, blocked: [Size]) -> List<Size> {
-  ranked = ripup.rank(board, layout.attempts)
+fn choose_victims(
+  board: Board,
+  groups: [Group],
+  layout: Layout,
+  blocked: [Size],
+  staying: Staying,
+) -> List<Size> {
+  ranked = ripup.rank(board, layout.attempts).filter(candidate => not staying.has(candidate.group))
   choices = cores.map(blocked, number => {
     ripup.choose_victims(board, groups[number], layout.fills, ranked).map(victim => victim.group)
   })

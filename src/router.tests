@@ -2,7 +2,9 @@ import json
 import ./audit
 import ./report { Report }
 import ./reservations { Segments, empty_segments }
-import ./samples { GridCapacities, GridWires, board_of, grid_of, grid_wires_of, wires_of }
+import ./samples {
+  GridCapacities, GridWires, board_of, earlier_of, grid_of, grid_wires_of, wires_of,
+}
 
 // Whether each channel holds no more than the board file allows.
 fn is_within_capacity(board: Board) -> Bool {
@@ -32,11 +34,16 @@ fn has_no_half_route(board: Board, groups: [Group]) -> Bool {
 }
 
 // Routes the groups, and checks the rules after every step of every task.
-fn route_watched(board: Board, list: WireList, max_rounds: Int = 3) -> Layout {
+fn route_watched(
+  board: Board,
+  list: WireList,
+  max_rounds: Int = 3,
+  staying: Staying = Map(),
+) -> Layout {
   with Segments = empty_segments(board) {
     always(
       () => is_within_capacity(board) and has_no_half_route(board, list.groups),
-      () => route_all(board, list, max_rounds),
+      () => route_all(board, list, max_rounds, staying),
     )
   }
 }
@@ -205,5 +212,26 @@ test "what's printed passes the audit, and a leg is only given up if no way has 
     expect samples.least_length(board, wire.from, wire.to, channel => {
       printed.channels[channel].fill + legs[0].area <= capacities[channel]
     }) is none
+  }
+}
+
+test "tasks race for the room that's left, and rip up each other but not a group that stays" {
+  board = board_of(["a0 b0 5", "a0 a1 2", "a1 b0 2", "b0 b5 2"])
+  list = wires_of(board, ["thin,a0,b0,2,", "thick,a0,b0,3,", "old,a0,b5,2,"])
+  staying = keeping.plan_staying(board, list, earlier_of(["old a0 b0 b5"]))
+  simulate(only: [], () => {
+    layout = route_watched(board, list, 2, staying)
+    expect layout.fills.map(fill => fill.used) == [5, 2, 2, 2]
+    expect layout.fills[0].share_of(2) == 2 and layout.fills[0].share_of(1) == 3
+  })
+}
+
+test "nothing is ripped up for a group that's blocked by just those that stay" {
+  board = board_of(["a0 b0 5"])
+  list = wires_of(board, ["w,a0,b0,1,", "x,a0,b0,4,", "old,a0,b0,2,"])
+  staying = keeping.plan_staying(board, list, earlier_of(["old a0 b0"]))
+  with Segments = empty_segments(board) {
+    expect route_all(board, list, Int.max_value(), staying).attempts[1] is :blocked(_)
+    expect Segments.remove never called
   }
 }
