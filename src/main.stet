@@ -13,7 +13,7 @@ import ./wires { WireList }
 
 // The only report that's written is one that `Report.of` made, and that has passed the audit.
 claim before Report.to_json(written) {
-  any Report.of(_, _, _) returned made { made == written }
+  any Report.of(_, _, _, _) returned made { made == written }
 }
 
 claim before Report.to_json(written) { audit.check(report: written) returned _ }
@@ -68,13 +68,18 @@ fn route(options: Options) -> Report {
     router.route_all(board, list, options.rounds, staying)
   }
 
-  audited_report(board, list, layout)
+  audited_report(board, list, layout, earlier)
 }
 
-fn audited_report(board: Board, list: WireList, layout: Layout) -> Report {
+fn audited_report(
+  board: Board,
+  list: WireList,
+  layout: Layout,
+  earlier: Earlier? = none,
+) -> Report {
   proved require router.are_sound(layout.attempts, board, list.groups)
 
-  routing = Report.of(board, list, layout)
+  routing = Report.of(board, list, layout, earlier)
   audit.check(board, list, routing) catch flaw { panic("the routing broke a rule: {flaw}") }
   routing
 }

@@ -232,6 +232,37 @@ test "a wire that's kept stays on a detour, from its present first end" with sce
   })
 }
 
+test "each kind of change is listed, in the list's order and then the old report's" with scenarios {
+  rows: List<Text> = [
+    "lost,a0,b0,9,", "same,a0,b0,1,", "new,b0,c0,1,", "moved,a0,c0,1,", "never,a0,b0,9,",
+    "late,c0,c0,1,",
+  ]
+  old_routes: List<Text> = [
+    "z a0 b0", "moved a0 c0", "never", "late", "spare", "same b0 a0", "lost a0 b0", "a z9",
+  ]
+  with_revision(board_file(["a0 b0 5", "b0 c0 5"]), rows, report_file(old_routes), () => {
+    run = run_command("board wires --keep old")
+    expect run.exit_code == 1 and run.stderr == "formboard: 4 routed, 2 unrouted\n"
+    expect run.stdout.ends_with(`
+        {"from":"b0","to":"c0","fill":2,"capacity":5}
+      ],"changes":[
+        {"wire":"lost","change":"lost"},
+        {"wire":"new","change":"added"},
+        {"wire":"moved","change":"moved"},
+        {"wire":"late","change":"added"},
+        {"wire":"z","change":"removed"},
+        {"wire":"a","change":"removed"}
+      ]}
+
+      `)
+
+    // This report can be kept in turn, and then nothing changes.
+    write_file("old", run.stdout)
+    expect run_command("board wires --keep old").stdout
+      == run.stdout.cut_text(`"changes"`).0 + "\"changes\":[\n]}\n"
+  })
+}
+
 test "a mistake in the old report names its file, and exits with 2" with scenarios {
   with_revision(board_file(["a0 b0 5"]), [], report_file(["w a0", "horn a0 b0", "horn"]), () => {
     expect run_command("board wires --keep old") == CommandResult {

@@ -1,23 +1,33 @@
-// What the tool writes: how each wire ended up, and how full each channel is.
+// What the tool writes: how each wire ended up, how full each channel is, and what has changed.
 import json { Json }
 import ./board { Board }
+import ./earlier { Earlier }
 import ./planning { Blocker }
 import ./router { Layout }
 import ./wires { Wire, WireList }
 
-pub data Report { wires: List<WireEntry>, channels: List<ChannelEntry> }
+// `changes` is none if there's no earlier report.
+pub data Report {
+  wires: List<WireEntry>,
+  channels: List<ChannelEntry>,
+  changes: List<ChangeEntry>? = none,
+}
+
 pub type WireEntry = routed(Routed) | unrouted(Unrouted)
 pub data Routed { wire: Text, pegs: List<Text> }
 pub data Unrouted { wire: Text, reason: Reason, blocked_by: List<BlockerEntry> }
 pub type Reason = no_room | not_connected
 pub data BlockerEntry { from: Text, to: Text, needed: Int, room: Int }
 pub data ChannelEntry { from: Text, to: Text, fill: Int, capacity: Int }
+pub data ChangeEntry { wire: Text, change: Change }
+pub type Change = added | moved | lost | removed
 
 pub Report is Json
 pub WireEntry is Json { tag = :member("status") }
 ChannelEntry is Json
+ChangeEntry is Json
 
-pub fn Report.of(board: Board, list: WireList, layout: Layout) -> Report {
+pub fn Report.of(board: Board, list: WireList, layout: Layout, earlier: Earlier? = none) -> Report {
   proved require router.are_sound(layout.attempts, board, list.groups)
 
   // Every wire of the list is reported, once and in order, as routed or unrouted.
@@ -60,7 +70,8 @@ pub fn Report.of(board: Board, list: WireList, layout: Layout) -> Report {
 
   wires = list.wires.map(wire => wire_entry(board, layout, wire))
   channels = List.filled_by(board.channels.size, channel => channel_entry(board, layout, channel))
-  Report { wires, channels }
+  changes = earlier.map(report => changes_since(report, wires))
+  Report { wires, channels, changes }
 }
 
 // This goes by the pegs' names, as someone would who lays the wire from the report.
@@ -121,11 +132,36 @@ fn channel_entry(board: Board, layout: Layout, number: Size) -> ChannelEntry {
   }
 }
 
+fn changes_since(earlier: Earlier, wires: [WireEntry]) -> List<ChangeEntry> {
+  var changes = wires.filter_map(entry => {
+    ChangeEntry { wire: entry.name(), change: try change_in(earlier, entry) }
+  })
+
+  listed = Set.of(wires.map(entry => Text(entry.name())))
+  for wire, _ in earlier.routes {
+    if not listed.has(wire) { changes.push(ChangeEntry { wire, change: :removed }) }
+  }
+
+  changes
+}
+
+fn change_in(earlier: Earlier, entry: WireEntry) -> Change? {
+  old_pegs = earlier.routes.get(entry.name())
+    else return if entry is :routed(_) { :added } else { none }
+  :routed(now) = entry else return :lost
+  if now.pegs == old_pegs or now.pegs == old_pegs.reversed() { none } else { :moved }
+}
+
 pub fn Report.unrouted_count(self) -> Int { @wires.count(entry => entry is :unrouted(_)) }
 
-// JSON with a line for each wire and each channel, so that people can read and search it too.
+// JSON with a line for each wire, channel and change, so that people can read and search it too.
 pub fn Report.to_json(self) -> Text {
-  wires = @wires.map(entry => "\n  {json.encode(entry)}").join(",")
-  channels = @channels.map(entry => "\n  {json.encode(entry)}").join(",")
-  "\{\"wires\":[{wires}\n],\"channels\":[{channels}\n]}\n"
+  var members: List<Text> = [list_member("wires", @wires), list_member("channels", @channels)]
+  if @changes is some(changes) { members.push(list_member("changes", changes)) }
+  "\{{members.join(",")}}\n"
+}
+
+fn list_member<T: Json>(name: Str, entries: [T]) -> Text {
+  lines = entries.map(entry => "\n  {json.encode(entry)}").join(",")
+  "\"{name}\":[{lines}\n]"
 }
