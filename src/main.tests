@@ -85,13 +85,17 @@ test "it names every channel of the wall, with the room that's left in each" wit
 // Runs the tool with one task, and compares each wire's outcome and each channel's fill.
 fn expect_routing(pegs: [Text], channels: [Text], rows: [Text], outcomes: [Text], fills: [Int]) {
   with_texts((placed_board_file(pegs, channels, [150, 400]), wire_file(rows)), () => {
-    run = run_command("board wires --tasks 1")
-    printed = json.decode<Report>(run.stdout)
-    expect printed.wires.map(entry => outcome_of(entry)) == outcomes
-    expect printed.channels.map(channel => channel.fill) == fills
-    expect run.exit_code
-      == if outcomes.any(outcome => outcome.starts_with("no_room")) { 1 } else { 0 }
+    _ = expect_outcomes(run_command("board wires --tasks 1"), outcomes, fills)
   })
+}
+
+fn expect_outcomes(run: CommandResult, outcomes: [Text], fills: [Int]) -> Report {
+  printed = json.decode<Report>(run.stdout)
+  expect printed.wires.map(entry => outcome_of(entry)) == outcomes
+  expect printed.channels.map(channel => channel.fill) == fills
+  expect run.exit_code
+    == if outcomes.any(outcome => outcome.starts_with("no_room")) { 1 } else { 0 }
+  printed
 }
 
 fn outcome_of(entry: WireEntry) -> Text {
@@ -261,6 +265,99 @@ test "each kind of change is listed, in the list's order and then the old report
     expect run_command("board wires --keep old").stdout
       == run.stdout.cut_text(`"changes"`).0 + "\"changes\":[\n]}\n"
   })
+}
+
+// There are three ways from A to C: straight through B, further by D, and furthest by E.
+const kite: List<Text> = ["A 0 0", "B 100 0", "C 200 0", "D 110 60", "E 95 -90"]
+const kite_channels: List<Text> = ["A B", "B C", "A D", "D C", "B D", "A E", "E C"]
+
+data Revision {
+  capacities: List<Int> = List.filled(7, 500),  // With only six, there's no channel from E to C.
+  rows: List<Text>,
+  old_routes: List<Text>,
+}
+
+// Runs the tool with one task, and compares each wire's outcome, the fills and the changes.
+fn Revision.gives(self, outcomes: [Text], fills: [Int], changes: [Text]) {
+  channels = List.filled_by(@capacities.size, i => "{kite_channels[i]} {@capacities[i]}")
+  board = placed_board_file(kite, channels, [150, 400])
+  with_revision(board, @rows, report_file(@old_routes), () => {
+    printed = expect_outcomes(run_command("board wires --tasks 1 --keep old"), outcomes, fills)
+    expect printed.changes is some(entries)
+      and entries.map(entry => "{entry.wire} {entry.change.name}") == changes
+  })
+}
+
+test "a new wire takes the room that's left, even if it's listed first" with scenarios {
+  Revision {
+    rows: ["fan,A,C,400,", "power,A,C,400,", "lamp,A,C,150,", "sense,B,D,150,"],
+    old_routes: ["horn A E", "power A B C", "lamp C D A", "sense", "spare", "bell E C"],
+  }.gives(
+    ["A E C", "A B C", "A D C", "B D"],
+    [400, 400, 150, 150, 150, 400, 400],
+    ["fan added", "sense added", "horn removed", "bell removed"],
+  )
+}
+
+test "a wire that stays isn't ripped up for a new one" with scenarios {
+  Revision {
+    capacities: [500, 500, 500, 500, 100, 500, 500],
+    rows: ["fan,A,D,400,", "power,A,C,400,"],
+    old_routes: ["power A D C"],
+  }.gives(
+    ["no_room: A-D needs 400 of 100, D-C needs 400 of 100, B-D needs 400 of 100", "A D C"],
+    [0, 0, 400, 400, 0, 0, 0],
+    [],
+  )
+}
+
+test "a wire moves if its old route doesn't stand, or no longer fits" with scenarios {
+  Revision {
+    capacities: [500, 500, 500, 500, 500, 1000],
+    rows: ["power,A,C,400,", "pump,A,C,400,", "lamp,A,E,150,", "horn,D,B,150,", "bell,E,A,150,"],
+    old_routes: ["pump A B C", "power A B C", "lamp A B C E", "horn D C", "bell E A B A"],
+  }.gives(
+    ["A B C", "A D C", "A E", "D B", "E A"],
+    [400, 400, 400, 400, 150, 300],
+    ["pump moved", "lamp moved", "horn moved", "bell moved"],
+  )
+}
+
+test "a group's new wires follow its old route" with scenarios {
+  Revision {
+    rows: ["tap,A,B,150,can", "can-high,A,C,150,can", "can-low,C,A,150,can"],
+    old_routes: ["can-high A D C"],
+  }.gives(["A D B", "A D C", "C D A"], [0, 0, 450, 300, 150, 0, 0], ["tap added", "can-low added"])
+}
+
+test "a group that has outgrown its old route is moved or lost as a whole" with scenarios {
+  Revision {
+    capacities: [500, 500, 800, 800, 500, 300, 300],
+    rows: [
+      "feed,A,C,400,motor", "return,A,C,400,motor", "s1,E,C,150,sensor", "s2,E,C,150,sensor",
+      "s3,E,C,150,sensor",
+    ],
+    old_routes: ["feed A B C", "s1 E C", "s2 E C"],
+  }.gives(
+    List.filled(2, Text("A D C"))
+      + List.filled(3, Text("no_room: A-E needs 450 of 300, E-C needs 450 of 300")),
+    [0, 0, 800, 800, 0, 0, 0],
+    ["feed moved", "return added", "s1 lost", "s2 lost"],
+  )
+}
+
+test "a wire that's routed afresh onto its old pegs hasn't changed" with scenarios {
+  Revision {
+    rows: ["can-high,A,C,150,can", "can-low,A,C,150,can"],
+    old_routes: ["can-high A E C", "can-low A B C"],
+  }.gives(["A B C", "A B C"], [300, 300, 0, 0, 0, 0, 0], ["can-high moved"])
+}
+
+test "a group's new wire goes around a later group's old route" with scenarios {
+  Revision {
+    rows: ["feed,A,B,150,motor", "brake,B,C,150,motor", "power,B,C,400,"],
+    old_routes: ["feed A B", "power B C"],
+  }.gives(["A B", "B D C", "B C"], [150, 400, 0, 150, 150, 0, 0], ["brake added"])
 }
 
 test "a mistake in the old report names its file, and exits with 2" with scenarios {
