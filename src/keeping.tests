@@ -1,4 +1,9 @@
-import ./samples { board_of, earlier_of, wires_of }
+import ./audit
+import ./report { Report }
+import ./reservations { Segments }
+import ./router
+import ./samples { SmallGauge, SmallGroup, board_of, earlier_of, wires_of }
+import ./wires { Wire }
 
 // Returns the wires that stay, each written as its name and its leg's pegs.
 fn kept(board: Board, rows: [Text], old_routes: [Text]) -> List<Text> {
@@ -70,4 +75,203 @@ test "a route of one peg is enough for its group to stay" {
 test "a group is taken up if no channels join a new wire's ends" {
   board = board_of(["a0 b0 9", "c0 d0 9"])
   expect kept(board, ["w,a0,b0,1,g", "x,a0,d0,1,g"], ["w a0 b0"]).is_empty()
+}
+
+type SmallPeg = Int where 0 <= it < 6
+type SmallPegs = List<SmallPeg> where it.size <= 4
+type Capacities = [samples.SmallCapacity; 9]
+
+// What the old report says of a wire. `path` picks one of the ways between the wire's ends.
+type OldEntry = path(u8) | first_path | scribble(SmallPegs) | absent
+
+data RevisedWire {
+  from: SmallPeg,
+  to: SmallPeg,
+  gauge: SmallGauge,
+  group: SmallGroup,
+  was: OldEntry,
+}
+
+type RevisedWires = [RevisedWire; 6]
+data Revision { board: Board, list: WireList, earlier: Earlier }
+
+// No two sets of this board's channels are equally long, so a wire never has a choice of ways.
+fn revision_of(capacities: Capacities, wires: RevisedWires) -> Revision {
+  pegs: List<Text> = ["0 0 0", "1 103 7", "2 211 -13", "3 -9 89", "4 97 131", "5 229 109"]
+  ends: List<Text> = ["0 1", "1 2", "3 4", "4 5", "0 3", "1 4", "2 5", "0 4", "1 5"]
+  channels = List.filled_by(9, i => "{ends[i]} {9 - capacities[i]}")
+  board = Board.parse(samples.placed_board_file(pegs, channels, [1, 2, 3, 4]))
+
+  var rows = List<Text>(), earlier = Earlier {}
+  for i, wire in wires {
+    group = if wire.group is :alone { "" } else { wire.group.name }
+    rows.push("w{i},{wire.from},{wire.to},{wire.gauge},{group}")
+    ways = paths_between(board, [wire.from], wire.to)
+    earlier.routes["w{i}"] = match wire.was {
+      :path(choice) => names_of(ways[Int(choice) % ways.size].reversed())
+      :first_path => names_of(ways[0])
+      :scribble(scribbled) => scribbled.map(peg => "{peg}")
+      :absent => continue
+    }
+  }
+
+  Revision { list: wires_of(board, rows), board, earlier }
+}
+
+type Pegs = List<Size>
+
+fn names_of(pegs: Pegs) -> List<Text> { pegs.map(peg => "{peg}") }
+
+fn channel_between(board: Board, a: Size, b: Size) -> Size? {
+  board.channels.find_where(c => (c.from, c.to) == (a, b) or (c.from, c.to) == (b, a))
+}
+
+fn channels_along(board: Board, pegs: Pegs) -> List<Size> {
+  List.filled_by(
+    pegs.size - 1,
+    i => channel_between(board, pegs[i], pegs[i + 1]) else panic("a gap"),
+  )
+}
+
+// Every way that begins with these pegs, ends at `to` and passes no peg twice.
+fn paths_between(board: Board, start: Pegs, to: Size) -> List<Pegs> {
+  last = start[start.size - 1]
+  if last == to { return [start] }
+
+  var paths = List<Pegs>()
+  for peg in 0..board.pegs.size {
+    if start.has(peg) or channel_between(board, last, peg) is none { continue }
+    paths.append(paths_between(board, start + [peg], to))
+  }
+
+  paths
+}
+
+// The model of the board is just the pegs of each wire that's on it, by its place in the list.
+type Laid = Map<Size, Pegs>
+
+fn Revision.room(self, laid: Laid, channel: Size) -> Int {
+  @board.channels[channel].capacity
+    - laid
+      .map((i, pegs) => {
+        if channels_along(@board, pegs).has(channel) { Int(@list.wires[i].area) } else { 0 }
+      })
+      .sum()
+}
+
+fn Revision.overfilled(self, laid: Laid) -> List<Size> {
+  List.filled_by(9, channel => Size(channel)).filter(channel => @room(laid, channel) < 0)
+}
+
+fn Revision.bundle(self, laid: Laid, group: Size) -> List<Size> {
+  laid
+    .filter_map((i, pegs) => {
+      if @list.wires[i].group == group { channels_along(@board, pegs) } else { none }
+    })
+    .flatten()
+}
+
+fn Revision.has_loop(self, bundle: [Size]) -> Bool {
+  bundle.any(cut => {
+    ends = @board.channels[cut]
+    samples.least_length(@board, ends.from, ends.to, c => c != cut and bundle.has(c)) is not none
+  })
+}
+
+// The ticket's first step.
+fn Revision.set_down(self) -> Laid {
+  var laid: Laid = Map()
+  for group in 0..@list.groups.size {
+    var tried = laid
+    for i, wire in @list.wires {
+      if wire.group != group { continue }
+      old_pegs = @earlier.routes.get(wire.name) else continue
+      for path in paths_between(@board, [wire.from], wire.to) {
+        if old_pegs == names_of(path) or old_pegs == names_of(path.reversed()) { tried[i] = path }
+      }
+    }
+
+    if @overfilled(tried).is_empty() and not @has_loop(@bundle(tried, group)) { laid = tried }
+  }
+
+  laid
+}
+
+// The ticket's second step.
+fn Revision.staying(self) -> Laid {
+  var laid = @set_down()
+  for group in 0..@list.groups.size {
+    if not laid.any((i, _) => @list.wires[i].group == group) { continue }
+    match @with_other_wires(laid, group, []) {
+      some(whole) => laid = whole
+      none => laid.retain((i, _) => @list.wires[i].group != group)
+    }
+  }
+
+  laid
+}
+
+fn Revision.with_other_wires(self, laid: Laid, group: Size, avoided: [Size]) -> Laid? {
+  var tried = laid
+  for i, wire in @list.wires {
+    if wire.group != group or laid.has(i) { continue }
+    bundle = @bundle(tried, group)
+    area = @list.groups[group].legs[wire.leg].area
+    open_paths = paths_between(@board, [wire.from], wire.to).filter(path => {
+      channels_along(@board, path)
+        .all(c => bundle.has(c) or (not avoided.has(c) and area <= @room(laid, c)))
+    })
+
+    tried[i] = try open_paths.min_by(path => {
+      channels_along(@board, path)
+        .sum(c => if bundle.has(c) { 0 } else { Int(@board.channels[c].length) })
+    })
+  }
+
+  if @overfilled(tried).is_empty() { return tried }
+  avoidable = @overfilled(tried).filter(channel => not @bundle(laid, group).has(channel))
+  if avoidable.is_empty() { none } else { @with_other_wires(laid, group, avoided + avoidable) }
+}
+
+fn Revision.run(self, rounds: Int) -> Report {
+  layout = with Segments = reservations.empty_segments(@board) {
+    router.route_all(@board, @list, rounds, plan_staying(@board, @list, @earlier))
+  }
+
+  Report.of(@board, @list, layout, @earlier)
+}
+
+type Rounds = Int where 1 <= it <= 4
+
+test "the groups that stay are those of a slow model, and are reported on its routes" (
+  capacities: Capacities,
+  wires: RevisedWires,
+  rounds: Rounds,
+) {
+  revision = revision_of(capacities, wires)
+  printed = revision.run(rounds)
+  audit.check(revision.board, revision.list, printed)
+
+  model = revision.staying()
+  staying = plan_staying(revision.board, revision.list, revision.earlier)
+  for i, wire in revision.list.wires {
+    expect staying.has(wire.group) == model.has(i)
+    pegs = model.get(i) else continue
+    expect printed.wires[i] is :routed(routed) and routed.pegs == names_of(pegs)
+  }
+}
+
+test "if nothing was revised, keeping a report moves no wire and loses none" (
+  capacities: Capacities,
+  wires: RevisedWires,
+  rounds: (Rounds, Rounds),
+) {
+  revision = revision_of(capacities, wires)
+  first = revision.run(rounds.0)
+  second = Revision { ..revision, earlier: Earlier.parse(first.to_json()) }.run(rounds.1)
+  for i, entry in first.wires {
+    if entry is :routed(_) { expect second.wires[i] == entry }
+  }
+
+  expect second.changes is some(changes) and changes.all(entry => entry.change is :added)
 }
