@@ -40,8 +40,6 @@ with open("board.json", "w") as file:
         "pegs": [{"name": name(peg), "x": peg[0] * 25, "y": peg[1] * 25} for peg in pegs],
         "channels": [{"from": a, "to": b, "capacity": CAPACITY} for a, b in channels],
     }, file)
-with open("wires.csv", "w") as file:
-    file.write("wire,from,to,gauge,group\n" + "".join(",".join(wire) + "\n" for wire in wires))
 
 
 def is_joined(start, end, closed):
@@ -60,6 +58,8 @@ def is_joined(start, end, closed):
 
 
 def route(*options):
+    with open("wires.csv", "w") as file:
+        file.write("wire,from,to,gauge,group\n" + "".join(",".join(wire) + "\n" for wire in wires))
     run = subprocess.run([os.environ["PROGRAM"], "board.json", "wires.csv", *options],
                          capture_output=True, timeout=120, env={**os.environ, "STET_CORES": "4"})
     assert run.returncode == 1, run.stderr
@@ -98,3 +98,38 @@ assert routed_count(ripped_up) > routed_count(in_turn)
 # If they took turns, the tests of races in src/router.tests would pass too, with no race.
 for tasks in [[], ["--tasks", "2"]]:
     assert any(route(*tasks, "--rounds", "1") != in_turn for _ in range(20)), f"no race: {tasks}"
+
+
+def routes_in(report):
+    return {entry["wire"]: entry["pegs"] for entry in report["wires"] if "pegs" in entry}
+
+
+# Routes with --keep, checks `changes` against the two reports, and returns the new one.
+def revise(old_report, *options):
+    with open("old.json", "w") as file:
+        json.dump(old_report, file)
+    report = route("--keep", "old.json", *options)
+    before, now, listed = routes_in(old_report), routes_in(report), [wire[0] for wire in wires]
+    changes = [(wire, "added" if wire not in before else "moved" if wire in now else "lost")
+               for wire in listed if before.get(wire) != now.get(wire)]
+    changes += [(wire, "removed") for wire in before if wire not in listed]
+    assert [(entry["wire"], entry["change"]) for entry in report["changes"]] == changes
+    return report
+
+
+# No wire moves if nothing was revised, nor for new wires that are listed first.
+kept = revise(ripped_up)
+assert routes_in(ripped_up).items() <= routes_in(kept).items()
+wires[:0] = [(f"new{i}", name(rng.choice(pegs)), name(rng.choice(pegs)), "22AWG", f"new{i}")
+             for i in range(15)]
+added = revise(kept, "--tasks", "3")
+assert routes_in(kept).items() < routes_in(added).items()
+
+# When some groups gain a wire and others lose one, only those that gained one may move.
+grown = [(f"more{i}", start, name(rng.choice(pegs)) if i % 2 else end, "22AWG", group)
+         for i, (_, start, end, _, group) in enumerate(rng.sample(wires, 40))]
+wires = wires[:-30] + grown
+unsettled = {wire[0] for wire in wires if wire[4] in {row[4] for row in grown}}
+changes = revise(added)["changes"]
+assert {entry["wire"] for entry in changes if entry["change"] in ("moved", "lost")} <= unsettled
+assert {"added", "removed"} <= {entry["change"] for entry in changes}
