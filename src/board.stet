@@ -111,6 +111,8 @@ fn distance(a: Peg, b: Peg) -> u32 {
 pub fn Board.find_peg(self, name: Str) -> Size? { @peg_numbers.get(name) }
 
 pub fn Board.find_channel(self, a: Size, b: Size) -> Size? {
+  claim if result is some(channel) { @joins(channel, a, b) }
+
   position = try @network.successors(a).find_where(peg => peg == b)
   Size(@network.out_edges(a)[position])
 }

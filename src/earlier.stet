@@ -38,6 +38,8 @@ fn Entry.name(self) -> Str {
 
 // Returns a wire's old route, turned to start at `from`, if it still stands between these pegs.
 pub fn Earlier.standing_route(self, board: Board, wire: Str, from: Size, to: Size) -> Route? {
+  claim if result is some(route) { route.connects(board, from, to) }
+
   var pegs = List<Size>()
   for name in try @routes.get(wire) { pegs.push(try board.find_peg(name)) }
   if pegs.first() != from { pegs.reverse() }

@@ -5,15 +5,24 @@ import ./earlier { Earlier }
 import ./fill { Area }
 import ./planning { FixedRoutes, Plan }
 import ./reservations { Loads }
-import ./wires { WireList }
+import ./wires { Group, WireList }
 
 // The plan of each group that stays, by the group's number.
 pub type Staying = Map<Size, Plan>
+
+// Whether each plan routes its own group whole.
+pub spec fn are_sound(staying: Staying, board: Board, groups: [Group]) -> Bool {
+  every number, plan in staying {
+    number < groups.size and plan.is_sound(board, groups[number])
+  }
+}
 
 // A group's standing routes, and the room that just those wires take.
 data Standing { routes: FixedRoutes = Map(), loads: Loads = Map() }
 
 pub fn plan_staying(board: Board, list: WireList, earlier: Earlier) -> Staying {
+  claim are_sound(result, board, list.groups)
+
   var rooms = board.channels.map(channel => channel.capacity), set_down = Map<Size, Standing>()
   for number, found in find_standing(board, list, earlier) {
     standing = found else continue
@@ -38,6 +47,11 @@ pub fn plan_staying(board: Board, list: WireList, earlier: Earlier) -> Staying {
 // Returns each group's standing routes, or none if two of them join the same pegs by different
 // ways. That's a loop, and a leg can only have one route.
 fn find_standing(board: Board, list: WireList, earlier: Earlier) -> List<Standing?> {
+  claim result.size == list.groups.size
+  claim every number, group in list.groups {
+    if result[number] is some(standing) { planning.all_connect(standing.routes, board, group.legs) }
+  }
+
   var groups = List<Standing?>.filled(list.groups.size, Standing {})
   for wire in list.wires {
     leg = list.groups[wire.group].legs[wire.leg]

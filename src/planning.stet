@@ -23,6 +23,10 @@ pub spec fn Plan.has_whole_loads(self, legs: [Leg]) -> Bool {
   }
 }
 
+pub spec fn Plan.is_sound(self, board: Board, group: Group) -> Bool {
+  @connects(board, group.legs) and @has_whole_loads(group.legs)
+}
+
 spec fn area_in(channel: Size, legs: [Leg], routes: [Route]) -> Int {
   if legs.is_empty() or legs.size != routes.size { return 0 }
   last = legs.size - 1
@@ -38,9 +42,7 @@ pub type Attempt = fits(Plan) | blocked(List<Blocker>)
 
 // Whether a plan, if there is one, routes and loads all of the group's legs.
 pub spec fn Attempt.is_sound(self, board: Board, group: Group) -> Bool {
-  if self is :fits(plan) {
-    plan.connects(board, group.legs) and plan.has_whole_loads(group.legs)
-  }
+  if self is :fits(plan) { plan.is_sound(board, group) }
 }
 
 pub fn plan_group(board: Board, group: Group, rooms: [Area]) -> Attempt {
@@ -64,8 +66,20 @@ pub fn plan_group(board: Board, group: Group, rooms: [Area]) -> Attempt {
 // The routes that some of a group's legs already have and must keep, by each leg's position.
 pub type FixedRoutes = Map<Size, Route>
 
+pub spec fn all_connect(fixed: FixedRoutes, board: Board, legs: [Leg]) -> Bool {
+  every position, leg in legs {
+    if fixed.get(position) is some(route) { route.connects(board, leg.from, leg.to) }
+  }
+}
+
 // Plans a group whose trunk is already laid. The fixed routes must form no loop.
 pub fn plan_around(board: Board, group: Group, rooms: [Area], fixed: FixedRoutes) -> Plan? {
+  proved require all_connect(fixed, board, group.legs)
+  claim if result is some(plan) { plan.is_sound(board, group) }
+  claim if result is some(plan) {
+    every channel, area in plan.loads { area <= rooms[channel] }
+  }
+
   if fit_legs(board, group, rooms, :bundle, fixed) is :fits(plan) { plan } else { none }
 }
 
@@ -87,6 +101,7 @@ fn fit_legs(
   preference: Preference,
   fixed: FixedRoutes = Map(),
 ) -> Attempt {
+  proved require all_connect(fixed, board, group.legs)
   claim result.is_sound(board, group)
   claim if result is :fits(plan) {
     every channel, area in plan.loads { area <= rooms[channel] }
@@ -121,6 +136,7 @@ fn lay_legs(
   preference: Preference,
   fixed: FixedRoutes,
 ) -> Attempt {
+  proved require all_connect(fixed, board, group.legs)
   claim result.is_sound(board, group)
 
   fixed_channels = fixed.values().flat_map(route => route.channels)

@@ -26,6 +26,7 @@ pub fn route_all(
   staying: Staying = Map(),
 ) -> Layout {
   require max_rounds >= 1
+  proved require keeping.are_sound(staying, board, list.groups)
   claim are_sound(result.attempts, board, list.groups)
 
   var attempts = List<Attempt>.filled(list.groups.size, :blocked([]))  // Each is replaced below.
