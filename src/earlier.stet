@@ -40,6 +40,11 @@ fn Entry.name(self) -> Str {
 pub fn Earlier.standing_route(self, board: Board, wire: Str, from: Size, to: Size) -> Route? {
   claim if result is some(route) { route.connects(board, from, to) }
 
+  // It runs by the very pegs that the report gave, one way round or the other.
+  claim if result is some(route) {
+    @routes.get(wire) is some(names) and route.runs_by(board, names)
+  }
+
   var pegs = List<Size>()
   for name in try @routes.get(wire) { pegs.push(try board.find_peg(name)) }
   if pegs.first() != from { pegs.reverse() }

@@ -5,7 +5,8 @@ import ./earlier { Earlier }
 import ./fill { Area }
 import ./planning { FixedRoutes, Plan }
 import ./reservations { Loads }
-import ./wires { Group, WireList }
+import ./search { Route }
+import ./wires { Group, Wire, WireList }
 
 // The plan of each group that stays, by the group's number.
 pub type Staying = Map<Size, Plan>
@@ -23,8 +24,19 @@ data Standing { routes: FixedRoutes = Map(), loads: Loads = Map() }
 pub fn plan_staying(board: Board, list: WireList, earlier: Earlier) -> Staying {
   claim are_sound(result, board, list.groups)
 
+  // In a group that stays, each wire whose old route stands is on that route.
+  claim every wire in list.wires {
+    if result.get(wire.group) is some(plan)
+        and standing_route(board, list, earlier, wire) is some(route) {
+      plan.routes[wire.leg] == route
+    }
+  }
+
+  groups = find_standing(board, list, earlier)
   var rooms = board.channels.map(channel => channel.capacity), set_down = Map<Size, Standing>()
-  for number, found in find_standing(board, list, earlier) {
+  for number, found in groups {
+    invariant are_among(set_down, groups)
+
     standing = found else continue
     if standing.can_be_set_down(board, rooms) {
       take_room(edit rooms, standing.loads)
@@ -35,6 +47,10 @@ pub fn plan_staying(board: Board, list: WireList, earlier: Earlier) -> Staying {
   // No group gets its other wires until all are set down, or those could push out an old route.
   var staying: Staying = Map()
   for number, standing in set_down {
+    invariant every kept, plan in staying {
+      groups.get(kept) is some(some(own)) and plan.keeps(own.routes)
+    }
+
     for channel, area in standing.loads { rooms[channel] += area }
     plan = planning.plan_around(board, list.groups[number], rooms, standing.routes) else continue
     take_room(edit rooms, plan.loads)
@@ -42,6 +58,12 @@ pub fn plan_staying(board: Board, list: WireList, earlier: Earlier) -> Staying {
   }
 
   staying
+}
+
+spec fn are_among(set_down: Map<Size, Standing>, groups: [Standing?]) -> Bool {
+  every number, standing in set_down {
+    groups.get(number) is some(some(own)) and identical(own, standing)
+  }
 }
 
 // Returns each group's standing routes, or none if two of them join the same pegs by different
@@ -52,16 +74,28 @@ fn find_standing(board: Board, list: WireList, earlier: Earlier) -> List<Standin
     if result[number] is some(standing) { planning.all_connect(standing.routes, board, group.legs) }
   }
 
+  claim every wire in list.wires {
+    if result[wire.group] is some(standing)
+        and standing_route(board, list, earlier, wire) is some(route) {
+      standing.routes.get(wire.leg) == route
+    }
+  }
+
   var groups = List<Standing?>.filled(list.groups.size, Standing {})
   for wire in list.wires {
-    leg = list.groups[wire.group].legs[wire.leg]
-    route = earlier.standing_route(board, wire.name, leg.from, leg.to) else continue
+    route = standing_route(board, list, earlier, wire) else continue
     edit standing = groups[wire.group] else continue
     for channel in route.channels { standing.loads.get_or_insert(channel, 0) += wire.area }
     if standing.routes.get_or_insert(wire.leg, route) != route { groups[wire.group] = none }
   }
 
   groups
+}
+
+// A wire's standing route, turned the same way as its leg.
+fn standing_route(board: Board, list: WireList, earlier: Earlier, wire: Wire) -> Route? {
+  leg = list.groups[wire.group].legs[wire.leg]
+  earlier.standing_route(board, wire.name, leg.from, leg.to)
 }
 
 fn Standing.can_be_set_down(self, board: Board, rooms: [Area]) -> Bool {

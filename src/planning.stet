@@ -72,10 +72,16 @@ pub spec fn all_connect(fixed: FixedRoutes, board: Board, legs: [Leg]) -> Bool {
   }
 }
 
+pub spec fn Plan.keeps(self, fixed: FixedRoutes) -> Bool {
+  every position, route in @routes {
+    if fixed.get(position) is some(own) { route == own }
+  }
+}
+
 // Plans a group whose trunk is already laid. The fixed routes must form no loop.
 pub fn plan_around(board: Board, group: Group, rooms: [Area], fixed: FixedRoutes) -> Plan? {
   proved require all_connect(fixed, board, group.legs)
-  claim if result is some(plan) { plan.is_sound(board, group) }
+  claim if result is some(plan) { plan.is_sound(board, group) and plan.keeps(fixed) }
   claim if result is some(plan) {
     every channel, area in plan.loads { area <= rooms[channel] }
   }
@@ -103,6 +109,7 @@ fn fit_legs(
 ) -> Attempt {
   proved require all_connect(fixed, board, group.legs)
   claim result.is_sound(board, group)
+  claim if result is :fits(plan) { plan.keeps(fixed) }
   claim if result is :fits(plan) {
     every channel, area in plan.loads { area <= rooms[channel] }
   }
@@ -138,12 +145,14 @@ fn lay_legs(
 ) -> Attempt {
   proved require all_connect(fixed, board, group.legs)
   claim result.is_sound(board, group)
+  claim if result is :fits(plan) { plan.keeps(fixed) }
 
   fixed_channels = fixed.values().flat_map(route => route.channels)
   var plan = Plan { routes: [], loads: Map() }
   for done, leg in group.legs {
     invariant plan.connects(board, group.legs[..done])
     invariant plan.has_whole_loads(group.legs[..done])
+    invariant plan.keeps(fixed)
 
     if fixed.get(done) is some(route) {
       plan.add(route, leg.area)

@@ -39,6 +39,13 @@ pub fn Report.of(board: Board, list: WireList, layout: Layout, earlier: Earlier?
     if result.wires[i] is :routed(routed) { runs_end_to_end(board, wire, routed.pegs) }
   }
 
+  // It's reported by the pegs that were planned for it.
+  claim every i, wire in list.wires {
+    if result.wires[i] is :routed(routed) and layout.attempts[wire.group] is :fits(plan) {
+      plan.routes[wire.leg].runs_by(board, routed.pegs)
+    }
+  }
+
   // A group's wires that have the same ends take the same path, whichever way round they're listed.
   claim every i, a in list.wires {
     every j, b in list.wires {

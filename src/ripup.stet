@@ -61,6 +61,10 @@ pub fn choose_victims(
   fills: [Fill],
   ranked: [Candidate],
 ) -> List<Candidate> {
+  claim every victim in result {
+    any candidate in ranked { candidate.group == victim.group }
+  }
+
   // With just these groups lifted, the planner finds a way for the blocked one.
   claim result.is_empty()
     or planning.plan_group(board, blocked, rooms_without(fills, result)) is :fits(_)

@@ -17,6 +17,12 @@ pub spec fn are_sound(attempts: [Attempt], board: Board, groups: [Group]) -> Boo
     and every i in 0..groups.size { attempts[i].is_sound(board, groups[i]) }
 }
 
+spec fn are_kept(attempts: [Attempt], staying: Staying) -> Bool {
+  every number, plan in staying {
+    attempts.get(number) is some(:fits(own)) and identical(own, plan)
+  }
+}
+
 // Returns the first layout that routed the most wires, since a round can make things worse. The
 // caller provides `Segments`, with nothing claimed yet. The staying groups have to fit together.
 pub fn route_all(
@@ -29,8 +35,17 @@ pub fn route_all(
   proved require keeping.are_sound(staying, board, list.groups)
   claim are_sound(result.attempts, board, list.groups)
 
+  // A group that stays claims just its own plan, is never ripped up, and ends with that plan.
+  claim before set_down(number, plan) { staying.get(number) is some(own) and identical(own, plan) }
+  claim before reservations.release(owner, _) { not staying.has(owner) }
+  claim are_kept(result.attempts, staying)
+
   var attempts = List<Attempt>.filled(list.groups.size, :blocked([]))  // Each is replaced below.
   for number, plan in staying {
+    invariant every kept, own in staying {
+      _rest.has(kept) or (attempts.get(kept) is some(:fits(laid)) and identical(laid, own))
+    }
+
     set_down(number, plan)
     attempts[number] = :fits(plan)
   }
@@ -38,13 +53,20 @@ pub fn route_all(
   numbers = List
     .filled_by(list.groups.size, number => Size(number))
     .filter(number => not staying.has(number))
-  for i, attempt in route_groups(board, list.groups, numbers) { attempts[numbers[i]] = attempt }
+  for i, attempt in route_groups(board, list.groups, numbers) {
+    invariant are_kept(attempts, staying)
+
+    attempts[numbers[i]] = attempt
+  }
+
   var layout = Layout { attempts, fills: reservations.fills(board) }
   var best = layout
 
   // Those that have waited longest go first, or a few could take turns and shut the others out.
   var waiting = numbers
   for _ in 1..max_rounds {
+    invariant are_kept(layout.attempts, staying) and are_kept(best.attempts, staying)
+
     blocked = waiting.filter(number => layout.attempts[number] is :blocked(_))
     victims = choose_victims(board, list.groups, layout, blocked, staying)
     if victims.is_empty() { break }
@@ -57,6 +79,10 @@ pub fn route_all(
 }
 
 fn set_down(number: Size, plan: Plan) {
+  claim any reservations.reserve(owner, loads) returned is_claimed {
+    is_claimed and owner == number and identical(loads, plan.loads)
+  }
+
   if not reservations.reserve(number, plan.loads) { panic("the groups that stay fit together") }
 }
 
@@ -72,6 +98,8 @@ fn choose_victims(
   blocked: [Size],
   staying: Staying,
 ) -> List<Size> {
+  claim every victim in result { not staying.has(victim) }
+
   ranked = ripup.rank(board, layout.attempts).filter(candidate => not staying.has(candidate.group))
   choices = cores.map(blocked, number => {
     ripup.choose_victims(board, groups[number], layout.fills, ranked).map(victim => victim.group)
@@ -85,6 +113,9 @@ fn choose_victims(
 fn Layout.reroute(edit self, board: Board, groups: [Group], blocked: [Size], victims: [Size]) {
   proved require are_sound(@attempts, board, groups)
   claim are_sound(@attempts, board, groups)
+  claim every number, attempt in old @attempts {
+    blocked.has(number) or victims.has(number) or identical(@attempts[number], attempt)
+  }
 
   claim before reservations.release(owner, _) { victims.has(owner) and route_groups never called }
 

@@ -12,6 +12,13 @@ pub spec fn Route.connects(self, board: Board, from: Int, to: Int) -> Bool {
     and every i in 0..@channels.size { board.joins(@channels[i], @pegs[i], @pegs[i + 1]) }
 }
 
+// Whether these are the names of the route's pegs, from one end or from the other.
+pub spec fn Route.runs_by(self, board: Board, names: [Text]) -> Bool {
+  names.size == @pegs.size
+    and ((every i, peg in @pegs { board.is_named(peg, names[i]) })
+      or every i, peg in @pegs { board.is_named(peg, names[names.size - 1 - i]) })
+}
+
 pub fn Route.length(self, board: Board) -> Int {
   @channels.sum(channel => Int(board.channels[channel].length))
 }
