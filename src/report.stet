@@ -75,6 +75,12 @@ pub fn Report.of(board: Board, list: WireList, layout: Layout, earlier: Earlier?
       and entry.fill == layout.fills[i].used
   }
 
+  // The changes are those between the earlier report and this one's wires.
+  claim (result.changes is none) == (earlier is none)
+  claim if earlier is some(report) and result.changes is some(changes) {
+    are_exact(changes, report, result.wires)
+  }
+
   wires = list.wires.map(wire => wire_entry(board, layout, wire))
   channels = List.filled_by(board.channels.size, channel => channel_entry(board, layout, channel))
   changes = earlier.map(report => changes_since(report, wires))
@@ -139,7 +145,50 @@ fn channel_entry(board: Board, layout: Layout, number: Size) -> ChannelEntry {
   }
 }
 
+// Whether every change that's listed really happened, and every one that happened is listed.
+spec fn are_exact(changes: [ChangeEntry], earlier: Earlier, wires: [WireEntry]) -> Bool {
+  (every line in changes {
+    if line.change is :removed {
+      is_removed(earlier, wires, line.wire)
+    } else {
+      any entry in wires {
+        entry.name() == line.wire and has_happened(line.change, earlier, entry)
+      }
+    }
+  })
+    and (every entry in wires {
+      every change: Change {
+        if has_happened(change, earlier, entry) { lists(changes, entry.name(), change) }
+      }
+    })
+    and every wire, _ in earlier.routes {
+      if is_removed(earlier, wires, wire) { lists(changes, wire, :removed) }
+    }
+}
+
+spec fn lists(changes: [ChangeEntry], wire: Str, change: Change) -> Bool {
+  any line in changes { line.wire == wire and line.change == change }
+}
+
+spec fn has_happened(change: Change, earlier: Earlier, entry: WireEntry) -> Bool {
+  match change {
+    :added => entry is :routed(_) and not earlier.routes.has(entry.name())
+    :moved => entry is :routed(now)
+      and earlier.routes.get(entry.name()) is some(pegs)
+      and now.pegs != pegs
+      and now.pegs != pegs.reversed()
+    :lost => entry is :unrouted(_) and earlier.routes.has(entry.name())
+    :removed => false  // A wire that has an entry is still listed.
+  }
+}
+
+spec fn is_removed(earlier: Earlier, wires: [WireEntry], wire: Str) -> Bool {
+  earlier.routes.has(wire) and every entry in wires { entry.name() != wire }
+}
+
 fn changes_since(earlier: Earlier, wires: [WireEntry]) -> List<ChangeEntry> {
+  claim are_exact(result, earlier, wires)
+
   var changes = wires.filter_map(entry => {
     ChangeEntry { wire: entry.name(), change: try change_in(earlier, entry) }
   })
@@ -153,6 +202,8 @@ fn changes_since(earlier: Earlier, wires: [WireEntry]) -> List<ChangeEntry> {
 }
 
 fn change_in(earlier: Earlier, entry: WireEntry) -> Change? {
+  claim every change: Change { (result == change) == has_happened(change, earlier, entry) }
+
   old_pegs = earlier.routes.get(entry.name())
     else return if entry is :routed(_) { :added } else { none }
   :routed(now) = entry else return :lost
