@@ -32,6 +32,12 @@ pub type Board {
   claim @network.graph.node_count == @pegs.size
   claim @network.has_only_edges(ends_of(@channels), true)
 
+  // Each channel can be found from both of its ends.
+  claim every number, channel in @channels {
+    @network.has_numbered_edge(channel.from, channel.to, number)
+      and @network.has_numbered_edge(channel.to, channel.from, number)
+  }
+
   // A name stands for just one peg.
   claim are_numbered(@pegs, @peg_numbers)
 
@@ -112,6 +118,9 @@ pub fn Board.find_peg(self, name: Str) -> Size? { @peg_numbers.get(name) }
 
 pub fn Board.find_channel(self, a: Size, b: Size) -> Size? {
   claim if result is some(channel) { @joins(channel, a, b) }
+  claim every channel in 0..@channels.size {
+    if @joins(channel, a, b) { result is not none }
+  }
 
   position = try @network.successors(a).find_where(peg => peg == b)
   Size(@network.out_edges(a)[position])
@@ -130,4 +139,11 @@ pub spec fn Board.joins(self, channel: Int, a: Int, b: Int) -> Bool {
 
 pub spec fn Board.is_named(self, peg: Int, name: Str) -> Bool {
   @pegs.get(peg) is some(found) and found.name == name
+}
+
+pub spec fn Board.has_channel(self, a: Str, b: Str) -> Bool {
+  any channel in @channels {
+    (@is_named(channel.from, a) and @is_named(channel.to, b))
+      or (@is_named(channel.from, b) and @is_named(channel.to, a))
+  }
 }

@@ -92,14 +92,7 @@ spec fn runs_end_to_end(board: Board, wire: Wire, pegs: [Text]) -> Bool {
   pegs.size >= 1
     and board.is_named(wire.from, pegs[0])
     and board.is_named(wire.to, pegs[pegs.size - 1])
-    and every i in 1..pegs.size { has_channel(board, pegs[i - 1], pegs[i]) }
-}
-
-spec fn has_channel(board: Board, a: Str, b: Str) -> Bool {
-  any channel in board.channels {
-    (board.is_named(channel.from, a) and board.is_named(channel.to, b))
-      or (board.is_named(channel.from, b) and board.is_named(channel.to, a))
-  }
+    and every i in 1..pegs.size { board.has_channel(pegs[i - 1], pegs[i]) }
 }
 
 pub fn WireEntry.name(self) -> Str {
