@@ -55,6 +55,56 @@ all the way, give them the same end pegs and the same group.
 On four cores, 900 wires on a crowded board of 1,500 pegs take under two seconds. Groups whose ends
 are scattered all over a crowded board are much slower: 900 such wires on 6,000 pegs take a minute.
 
+## Revising a harness
+`--keep OLD.json` keeps the routes of an earlier report, so that few wires have to be pulled and
+laid again. [example/revised.csv](example/revised.csv) drops `power`, and adds `horn` in its first
+row. From nothing, `horn` could take the direct channel and push the pair out of it. Here it goes
+around.
+
+    tmp/main example/board.json example/wires.csv > tmp/old.json
+    tmp/main example/board.json example/revised.csv --keep tmp/old.json
+
+```json
+{"wires":[
+  {"status":"routed","wire":"horn","pegs":["A1","A2","B2","B1"]},
+  {"status":"routed","wire":"can-high","pegs":["A1","B1"]},
+  {"status":"routed","wire":"can-low","pegs":["A1","B1"]}
+],"channels":[
+  {"from":"A1","to":"B1","fill":300,"capacity":300},
+  {"from":"A1","to":"A2","fill":150,"capacity":500},
+  {"from":"A2","to":"B2","fill":150,"capacity":500},
+  {"from":"B1","to":"B2","fill":150,"capacity":500}
+],"changes":[
+  {"wire":"horn","change":"added"},
+  {"wire":"power","change":"removed"}
+]}
+```
+
+| Change | The wire |
+|-|-|
+| `added` | is routed now, and was absent or unrouted before |
+| `moved` | is routed by different pegs. The same pegs in reverse are no change |
+| `lost` | was routed before, and is unrouted now |
+| `removed` | was routed before, and is no longer listed |
+
+`changes` tells only of routes. A wire whose gauge or group has changed isn't in it if its pegs are
+the same. Any report can be kept in turn, but write the new one to another file, since `>` empties a
+file before it's read.
+
+Wires are matched by name, and gauges, groups and capacities are today's. An old route *stands* if
+it joins the wire's present ends along the board's channels, and passes no peg twice.
+
+1. In the list's order, each group's standing routes are set down, if they form no loop and fit.
+2. Those groups then get their other wires, which follow the old routes. If they don't fit, the
+   whole group is taken up.
+3. The groups that are now on the board *stay*, and are never ripped up. The rest are routed in the
+   room that's left.
+
+So a new wire can be given up although a run from nothing would route it. Deleting a group's wires
+from the old report frees it to move, and they then count as `added`. To fix a route by hand, edit
+its `pegs` there: it needn't be shortest. Only each wire's `status`, `wire` and `pegs` are read. An
+old report that isn't of that form, or names a wire twice, is a mistake in the input.
+
 ## What's proved, checked and tested
 **Proved,** for any run that doesn't crash:
 - What's claimed in a channel never adds up to more than its capacity. A channel starts out empty,
@@ -73,19 +123,29 @@ are scattered all over a crowded board are much slower: 900 such wires on 6,000 
   of them said that it's too full. A task that routes a group has claimed just that plan, and one
   whose group is blocked has claimed nothing.
 - A group that's ripped up is freed from every channel of its plan, before any is routed again.
-  Nothing else adds to a channel or frees one.
+  Nothing else adds to a channel or frees one, except to set down a group that stays, with just its
+  own plan.
 - Groups are ranked for ripping up by their longest detour, and then by their place in the list.
 - If groups are chosen to make way for a blocked one, the planner finds it a way with just those
   lifted. Another blocked group may still take that room first.
+- An old route stands exactly when it joins the wire's present ends, either way round, along the
+  board's channels, and passes no peg twice.
+- A group that stays is never ripped up, and each of its wires whose old route stands is reported on
+  that route, with any number of tasks or rounds. Which groups stay is only tested.
+- `changes` names exactly the wires whose routes differ between the two reports, each with the right
+  kind of change.
 - No report is written unless it has passed the audit below.
 
-The proofs start from the board and the rows as they were read, and end at the report before it's
-turned into JSON. Those about claiming and freeing follow one task's calls, and say nothing of what
-other tasks see or do between them. None says that a wire which could be routed is.
+The proofs start from the board, the rows and any old report as they were read, and end at the
+report before it's turned into JSON. Those about claiming and freeing follow one task's calls, and
+say nothing of what other tasks see or do between them. Those about `--keep` cover each step, and
+that the command passes one step's answer to the next is only tested. None says that a wire which
+could be routed is.
 
 **Checked on every run** (a failure is a crash, with exit code 101, and no report is written):
 - Once a task has begun to add a group, every channel accepts it, so a run never goes on with half a
   route claimed.
+- The groups that stay all fit on the board together.
 - The audit finds that each channel's fill is the sum of its wires and is within its capacity, and
   that a group's wires never part and meet again. It also follows each route again.
 
@@ -101,6 +161,11 @@ other tasks see or do between them. None says that a wire which could be routed 
 - Measuring a detour, and choosing which of the ranked groups to rip up.
 - The round limit, when the rounds end early, and which round is reported.
 - With one task and enough rounds, each group whose wires have the same ends has a turn on the
-  board, if it would fit there alone.
+  board, if it would fit there alone. That's without `--keep`.
+- Which groups stay, and where their other wires run, which is compared with a slow model. If
+  neither the board nor the list has changed, no routed wire moves or is lost.
+- Nothing is ripped up for a group that's blocked by just the groups that stay.
+- `changes` is in the right order, and has no wire twice.
 - The audit finds each kind of flaw.
-- Reading the board's JSON and the list's CSV, writing the report as JSON, and the exit code.
+- Reading the board's JSON, the list's CSV and the old report, writing the report as JSON, and the
+  exit code.

@@ -1,4 +1,5 @@
-// Reads a board file and a wire list, routes the wires, and writes the report to standard output.
+// Reads a board file, a wire list and any earlier report, routes the wires, and writes the report
+// to standard output.
 import cli
 import cores
 import io

@@ -1,4 +1,4 @@
-// Boards and wire lists for the tests.
+// Boards, wire lists and earlier reports for the tests.
 import ./board { Board }
 import ./earlier { Earlier }
 import ./wires { WireList }

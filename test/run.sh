@@ -25,6 +25,12 @@ expect_text out '"wire":"can-low","pegs":["A1","B1"]'
 expect_text out '"wire":"power","pegs":["A1","A2","B2","B1"]'
 expect_text err '3 routed, 0 unrouted'
 
+mv out old.json
+expect_exit 0 "$PROGRAM" "$example/board.json" "$example/revised.csv" --keep old.json
+expect_text out '"wire":"can-low","pegs":["A1","B1"]'
+expect_text out '{"wire":"horn","change":"added"}'
+expect_text out '{"wire":"power","change":"removed"}'
+
 { cat "$example/wires.csv"; echo 'ground,A1,B1,16AWG,'; } > more.csv
 expect_exit 1 "$PROGRAM" "$example/board.json" more.csv
 expect_text err '3 routed, 1 unrouted'
