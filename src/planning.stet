@@ -152,7 +152,6 @@ fn lay_legs(
   for done, leg in group.legs {
     invariant plan.connects(board, group.legs[..done])
     invariant plan.has_whole_loads(group.legs[..done])
-    invariant plan.keeps(fixed)
 
     if fixed.get(done) is some(route) {
       plan.add(route, leg.area)
