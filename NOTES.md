@@ -1,10 +1,10 @@
 # Notes
 
 ## Open questions
-- **With `--keep`, is a group taken up as soon as its new wires overfill one of its old channels?**
-  They may overfill a new channel in the same try, and going around that one can take them off the
-  old one too. For now they go around it first, since that moves fewer wires, and the group is taken
-  up only when its old channels are the only ones that are too tight.
+- **May a wire leave its group altogether, to keep within its limit?** Of a pair on two parallel
+  channels, the second wire may be too long if it follows the first, and touch it nowhere if it
+  doesn't. For now the group is given up as `too_long`, with an empty `blocked_by`, since a group is
+  never broken into parts that don't touch just to make it fit.
 
 ## Rules that must always hold
 1. No channel ever holds more than its capacity, at any step of any task.
@@ -15,12 +15,16 @@
 5. A group's wires travel together: all are routed or none is, they never part and meet again, and
    those with the same ends take the same path.
 6. The fill that's reported for a channel is the sum of the wires that are reported to run in it.
-7. A group is routed on an empty board if its wires' shortest paths have room, form no loop and hang
-   together, even by a single peg. Of a wire's equally short paths, this goes by the one it tries.
+7. A group is routed on an empty board if its wires' shortest paths have room, are within their
+   limits, form no loop and hang together, even by a single peg. Of a wire's equally short paths,
+   this goes by the one it tries.
 8. With `--keep`, a group that stays is reported on its old routes, with any number of tasks or
    rounds. So if neither the board nor the list has changed, no routed wire moves or is lost.
 9. `changes` names exactly the wires whose routes differ between the two reports.
 10. Rules 1 to 7 hold whatever the old report holds.
+11. No wire is reported on a route that's longer than its limit, with any number of tasks or rounds,
+    and whatever the old report holds.
+12. A wire that's alone in the list is routed whenever some path with room is within its limit.
 
 ## Other rules
 - The board file lists each gauge's cross-section, and the unit of cross-section is 0.01 mm².
@@ -61,23 +65,47 @@
 - The longest detours are lifted until a way is found for a blocked group, and those that are in
   that way are ripped up. If the way can't be found again with just those gone, all that were lifted
   are ripped up.
-- The channels that are named as blocking are the same for a whole group. They form one wall between
-  the ends of one of its wires, the one nearest that wire's start. There may be more behind it.
+- The channels that are named as blocking are the same for a whole group. With `no_room`, they form
+  one wall between the ends of one of its wires, the one nearest that wire's start. There may be
+  more behind it.
+
+## Other rules for `max_length`
+- A point in a limit needs a digit on both sides, so `5.` and `.5` are refused. Leading zeros are
+  fine.
+- A group's wires that have the same ends take one path, so the least of their limits holds for all.
+- A group is first laid as if it had no limits. If that's blocked, its reason is `no_room` or
+  `not_connected`, even if a limit could never be met. If no wire is too long, that's its layout.
+- Otherwise it's laid again along its trunk, and a wire that would be too long takes its own
+  shortest path, in the room that the group's earlier wires leave. That path may use a channel that
+  the rest of the group avoids, and later wires follow it. This layout is used if it forms no loop,
+  and falls into no more parts than the first one did.
+- Failing that, all the group's wires try their own shortest paths, as when the trunk is blocked. If
+  those aren't used either, or one is too long, the reason is `too_long`.
+- With `too_long`, `blocked_by` is about the group's first wire that's still too long, and just one
+  of its equally short paths. `needed` counts the group's other wires in that channel too. If every
+  wire could be short enough, but only by a loop or by parting, it's about the first that was too
+  long in the first layout, and may be empty.
+- A reason tells of the group's last try. The longer way that had room then may since have filled.
 
 ## Other rules for `--keep`
 - Of the old report, only each wire's `status` and `wire` are read, and a routed one's `pegs`. It's
   refused if it isn't of that form, or names a wire twice. Its names are matched exactly as written.
 - A wire's old route stands if it joins the wire's present ends, either way round, along channels
-  that the board still has, and passes no peg twice. Any other, even one with no pegs or with
-  unknown ones, is no error: the wire is laid as a new one, but counts as routed before.
+  that the board still has, passes no peg twice, and is within the wire's present limit. Any other,
+  even one with no pegs or with unknown ones, is no error: the wire is laid as a new one, but counts
+  as routed before.
 - Groups are taken in the order of their first rows. A group's standing routes are set down if they
   form no loop and fit in the room left, at today's gauges. They needn't touch each other. Otherwise
   none is set down, and the group is routed afresh, as is one with no standing route.
 - A route of just one peg stands like any other, so it's enough for its group to be set down.
 - When that's done for every group, those that were set down get their other wires, in the same
   order. The old routes are the trunk, wherever their rows are in the list. The other wires follow
-  it, and don't try their own shortest paths. If they can't all fit with the old routes unmoved, the
-  whole group is taken up and routed afresh, and later groups' other wires can use its room.
+  it, and only one that would be too long tries its own shortest path. If they can't all fit within
+  their limits with the old routes unmoved, the whole group is taken up and routed afresh, and later
+  groups' other wires can use its room.
+- If a group's new wires overfill both an old channel and a new one, they go around the new one
+  first, which may spare the old one. The group is taken up only when its old channels are the only
+  ones that are too tight.
 - The groups that are then on the board stay, and are never ripped up, not even for a group that was
   routed before.
 - `changes` is in the list's order, and then has the removed wires in the old report's order.
