@@ -4,11 +4,23 @@ import unicode
 import ./board { Board, InvalidInput, Name, WireArea }
 import ./fill { Area }
 
-// `group` is a position in the list's groups, and `leg` is one in that group's legs.
-pub data Wire { name: Text, from: Size, to: Size, area: WireArea, group: Size, leg: Size }
+// The longest that a route may be, in hundredths of a millimetre.
+pub type Limit = Int where 0 <= it <= 100_000_000
 
-// All of a group's wires that join the same two pegs, either way round. They take one path.
-pub data Leg { from: Size, to: Size, area: Area }
+// `group` is a position in the list's groups, and `leg` is one in that group's legs.
+pub data Wire {
+  name: Text,
+  from: Size,
+  to: Size,
+  area: WireArea,
+  limit: Limit? = none,
+  group: Size,
+  leg: Size,
+}
+
+// All of a group's wires that join the same two pegs, either way round. They take one path, so
+// it has the least of their limits.
+pub data Leg { from: Size, to: Size, area: Area, limit: Limit? = none }
 
 // Groups are what's routed and ripped up. A wire that names no group is one by itself.
 pub data Group { legs: List<Leg> }
@@ -40,12 +52,12 @@ spec fn area_of(wires: [Wire], group: Int, leg: Int) -> Int {
   wires.sum(wire => if wire.group == group and wire.leg == leg { wire.area } else { 0 })
 }
 
-data Row { wire: Name, from: Text, to: Text, gauge: Text, group: Text }
+data Row { wire: Name, from: Text, to: Text, gauge: Text, group: Text, max_length: Text = "" }
 Row is csv.Csv
 
 pub fn WireList.parse(text: Str, board: Board) -> WireList {
   options = csv.Options { leniency: csv.Leniency { trim_around_quotes: true } }
-  records = csv.RecordOptions { trim_cells: true }
+  records = csv.RecordOptions { trim_cells: true, allow_missing: ["max_length"] }
   rows = csv.decode_with<Row>(text, options, records: records) catch e {
     fail InvalidInput { message: "{e}" }
   }
@@ -62,6 +74,7 @@ fn Row.trimmed(self) -> Row {
     to: unicode.trim(@to),
     gauge: unicode.trim(@gauge),
     group: unicode.trim(@group),
+    max_length: unicode.trim(@max_length),
   }
 }
 
@@ -100,10 +113,11 @@ fn WireList.of_rows(rows: [Row], board: Board) -> WireList {
     from = board.find_peg(row.from) else fail row.invalid("the board has no peg {row.from}")
     to = board.find_peg(row.to) else fail row.invalid("the board has no peg {row.to}")
     area = board.gauges.get(row.gauge) else fail row.invalid("the board has no gauge {row.gauge}")
+    limit = row.limit()
 
     group = group_numbers.get(row.group) else list.add_group()
     if not row.group.is_empty() { group_numbers[row.group] = group }
-    list.add_wire(row.wire, from, to, area, group)
+    list.add_wire(row.wire, from, to, area, limit, group)
   }
 
   list
@@ -127,6 +141,23 @@ spec fn are_grouped_as(rows: [Row], wires: [Wire]) -> Bool {
   }
 }
 
+fn Row.limit(self) -> Limit? {
+  if @max_length.is_empty() { return none }
+  limit = parse_limit(@max_length) else fail @invalid(
+    "max_length {@max_length} isn't a number from 0 to 1000000 with at most two decimal places"
+  )
+
+  limit
+}
+
+// This is stricter than `Millimetres.read`, which would take a sign.
+fn parse_limit(text: Str) -> Limit? {
+  (whole, after_point) = text.cut('.')
+  fraction = after_point else "0"
+  if whole.is_empty() or not (1 <= fraction.size <= 2) { return none }
+  Limit.of(try "{whole}{fraction.pad_end(2, '0')}".parse_digits(10))
+}
+
 fn Row.invalid(self, reason: LogLine) -> InvalidInput {
   InvalidInput { message: "wire {@wire}: {reason}" }
 }
@@ -136,19 +167,29 @@ fn WireList.add_group(edit self) -> Size {
   @groups.size - 1
 }
 
-fn WireList.add_wire(edit self, name: Str, from: Size, to: Size, area: WireArea, group: Size) {
-  leg = @groups[group].add(from, to, area)
-  @wires.push(Wire { name, from, to, area, group, leg })
+fn WireList.add_wire(
+  edit self,
+  name: Str,
+  from: Size,
+  to: Size,
+  area: WireArea,
+  limit: Limit?,
+  group: Size,
+) {
+  leg = @groups[group].add(from, to, area, limit)
+  @wires.push(Wire { name, from, to, area, limit, group, leg })
 }
 
 // Adds a wire to the leg that has its ends, and returns that leg's position.
-fn Group.add(edit self, from: Size, to: Size, area: WireArea) -> Size {
+fn Group.add(edit self, from: Size, to: Size, area: WireArea, limit: Limit?) -> Size {
   if @legs.find_where(leg => leg.joins(from, to)) is some(position) {
-    @legs[position].area += area
+    edit leg = @legs[position]
+    leg.area += area
+    if limit is some(own) { leg.limit = min(own, leg.limit else own) }
     return position
   }
 
-  @legs.push(Leg { from, to, area })
+  @legs.push(Leg { from, to, area, limit })
   @legs.size - 1
 }
 

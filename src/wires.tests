@@ -60,3 +60,66 @@ test "a list with a mistake is refused" {
 test "a file that was cut off before its first wire isn't taken for an empty list" {
   expect complaint(each("", "wire,fr")) != "no complaint"
 }
+
+const limits_header = "wire,from,to,gauge,group,max_length\n"
+
+fn limit_in(cell: Str) -> Limit? {
+  parse("{limits_header}w,a0,b0,1,,\"{cell}\"\n").wires[0].limit
+}
+
+test limit_in {
+  ""                         => none
+  " \u{a0}"                  => none
+  "0"                        => 0
+  "0.01"                     => 1
+  "120.5"                    => 12_050
+  "\u{a0}120.05 "            => 12_005
+  "000000000000000000000007" => 700
+  "1000000"                  => 100_000_000
+  "1000000.00"               => 100_000_000
+}
+
+test "any other limit is refused, and the message names the wire" {
+  cell = each(
+    "1000000.01",
+    "1000001",
+    "99999999999999999999",
+    "120.125",
+    "1.500",
+    "5.",
+    ".5",
+    ".",
+    "1.2.",
+    "-1",
+    "-0",
+    "+1",
+    "1.-5",
+    "1.+5",
+    "1e3",
+    "1,000",
+    "1_000",
+    "1 000",
+    "1. 5",
+    "12mm",
+    "none",
+    "\u{661}",
+    "1.\u{661}",
+  )
+
+  expect complaint("{limits_header}v,a0,b0,1,,5\nstub,a0,b0,1,,\"{cell}\"\n")
+    .starts_with("wire stub: max_length ")
+}
+
+test "a limit is read exactly" (limit: Limit) {
+  expect limit_in("{limit / 100}.{(limit % 100).zero_pad(2)}") == limit
+}
+
+test "a leg has the least limit of its own wires" {
+  list = parse(
+    limits_header
+      + "u,a0,b0,1,g,\nv,a0,b0,1,g,30\nw,b0,a0,1,g,20\nx,a0,b0,1,g,40\ny,a0,b0,1,g,\nz,a0,c0,1,g,\n"
+  )
+
+  expect list.groups[0].legs.map(leg => leg.limit) == [2000, none]
+  expect list.wires.map(wire => wire.limit) == [none, 3000, 2000, 4000, none, none]
+}
