@@ -37,8 +37,8 @@ spec fn area_in(channel: Size, legs: [Leg], routes: [Route]) -> Int {
 // A channel that was in a group's way, and the room that the group needed in it.
 pub data Blocker { channel: Size, needed: Area }
 
-// There are no blockers if no channels join a wire's ends.
-pub type Attempt = fits(Plan) | blocked(List<Blocker>)
+pub type Reason = no_room | not_connected
+pub type Attempt = fits(Plan) | blocked(Reason, List<Blocker>)
 
 // Whether a plan, if there is one, routes and loads all of the group's legs.
 pub spec fn Attempt.is_sound(self, board: Board, group: Group) -> Bool {
@@ -53,7 +53,9 @@ pub fn plan_group(board: Board, group: Group, rooms: [Area]) -> Attempt {
     every channel, area in plan.loads { area <= rooms[channel] }
   }
 
-  if not group.legs.all(leg => board.are_connected(leg.from, leg.to)) { return :blocked([]) }
+  if not group.legs.all(leg => board.are_connected(leg.from, leg.to)) {
+    return :blocked(:not_connected, [])
+  }
 
   // Following the bundle can crowd wires into a branch that they'd do without. But wires that go
   // their own ways only travel together if those ways happen to form a bundle.
@@ -129,7 +131,7 @@ fn fit_legs(
 
     // Only a fixed route's channels are used again after they've been found too tight.
     if too_tight.size == known_count {
-      return :blocked(too_tight.map((channel, needed) => Blocker { channel, needed }))
+      return :blocked(:no_room, too_tight.map((channel, needed) => Blocker { channel, needed }))
     }
   }
 }
@@ -171,7 +173,7 @@ fn lay_legs(
     match search.cheapest_route(board, leg.from, leg.to, costs) {
       :found(route) if may_hide_shortest => plan.add(shorten(board, leg, rooms, route), leg.area)
       :found(route) => plan.add(route, leg.area)
-      :walled_off(wall) => return :blocked(wall.map(channel => {
+      :walled_off(wall) => return :blocked(:no_room, wall.map(channel => {
         Blocker { channel, needed: too_tight.get(channel) else leg.area }
       }))
     }

@@ -41,13 +41,13 @@ test "a trunk that's too tight moves as a whole" {
 
 test "a group that fits in no trunk is blocked by what it needed there" {
   expect attempt(rails(4, 4), one_on_each_rail)
-    == :blocked([Blocker { channel: 0, needed: 5 }, Blocker { channel: 1, needed: 5 }])
+    == :blocked(:no_room, [Blocker { channel: 0, needed: 5 }, Blocker { channel: 1, needed: 5 }])
 }
 
 test "a branch that's blocked only needed room for its own wires" {
   board = board_of(["a0 b0 9", "b0 c0 2"])
   expect attempt(board, ["w,a0,b0,4,g", "x,a0,c0,3,g"])
-    == :blocked([Blocker { channel: 1, needed: 3 }])
+    == :blocked(:no_room, [Blocker { channel: 1, needed: 3 }])
 }
 
 test "a wire stays in its bundle, however short the shortcut is" {
@@ -113,7 +113,7 @@ test "one leg takes a shortest path that has room, if there's any" (
   group = Group { legs: [Leg { from, to, area: 3 }] }
   match plan_group(board, group, board.channels.map(channel => channel.capacity)) {
     :fits(plan) => expect least == plan.routes[0].channels.sum(c => Int(board.channels[c].length))
-    :blocked(_) => expect least is none
+    :blocked(_, _) => expect least is none
   }
 }
 
@@ -128,8 +128,8 @@ test "a group's channels form no loop, and its blockers lack room" (
         ends = board.channels[cut]
         expect least_length(board, ends.from, ends.to, c => c != cut and plan.loads.has(c)) is none
       }
-      :blocked(blockers) => {
-        expect blockers.size > 0
+      :blocked(reason, blockers) => {
+        expect reason is :no_room and blockers.size > 0
         expect blockers.all(blocker => blocker.needed > rooms[blocker.channel])
       }
     }
@@ -143,8 +143,10 @@ test "a group has no blockers just when no channels join the ends of one of its 
   // The grid's rows, with the first two joined, and the third on its own.
   board = board_of(samples.grid_channels[..7].map(ends => "{ends} 0"))
   for group in grid_wires_of(board, wires).groups {
-    expect (plan_group(board, group, rooms[..7].map(room => Area(room))) == :blocked([]))
-      == group.legs.any(leg => least_length(board, leg.from, leg.to, _ => true) is none)
+    planned = plan_group(board, group, rooms[..7].map(room => Area(room)))
+    is_apart = group.legs.any(leg => least_length(board, leg.from, leg.to, _ => true) is none)
+    expect (planned is :blocked(_, [])) == is_apart
+    expect (planned is :blocked(:not_connected, _)) == is_apart
   }
 }
 
@@ -221,7 +223,7 @@ test "a group only leaves its trunk if that's blocked, for shortest paths that f
     legs.push(Leg { from: wire.from, to: wire.to, area: wire.gauge })
     planned = plan_group(board, Group { legs }, rooms)
     on_trunk = fit_legs(board, Group { legs }, rooms, :bundle)
-    if on_trunk is :blocked(_) and form_one_bundle(board, Set.of(loads.keys())) {
+    if on_trunk is :blocked(_, _) and form_one_bundle(board, Set.of(loads.keys())) {
       expect planned is :fits(plan) and plan.loads == loads
     } else {
       expect planned == on_trunk

@@ -2,7 +2,7 @@
 import json { Json }
 import ./board { Board }
 import ./earlier { Earlier }
-import ./planning { Blocker }
+import ./planning { Blocker, Reason }
 import ./router { Layout }
 import ./wires { Wire, WireList }
 
@@ -16,7 +16,6 @@ pub data Report {
 pub type WireEntry = routed(Routed) | unrouted(Unrouted)
 pub data Routed { wire: Text, pegs: List<Text> }
 pub data Unrouted { wire: Text, reason: Reason, blocked_by: List<BlockerEntry> }
-pub type Reason = no_room | not_connected
 pub data BlockerEntry { from: Text, to: Text, needed: Int, room: Int }
 pub data ChannelEntry { from: Text, to: Text, fill: Int, capacity: Int }
 pub data ChangeEntry { wire: Text, change: Change }
@@ -110,9 +109,9 @@ fn wire_entry(board: Board, layout: Layout, wire: Wire) -> WireEntry {
       if route.pegs[0] != wire.from { pegs.reverse() }
       :routed(Routed { wire: wire.name, pegs })
     }
-    :blocked(blockers) => :unrouted(Unrouted {
+    :blocked(reason, blockers) => :unrouted(Unrouted {
       wire: wire.name,
-      reason: if blockers.is_empty() { :not_connected } else { :no_room },
+      reason,
       blocked_by: blockers.map(blocker => blocker_entry(board, layout, blocker)),
     })
   }

@@ -72,7 +72,7 @@ pub fn choose_victims(
   // An empty list can end the rounds, so it has to mean that ripping up all of them wouldn't help.
   claim result.is_empty()
     == (ranked.is_empty()
-      or planning.plan_group(board, blocked, rooms_without(fills, ranked)) is :blocked(_))
+      or planning.plan_group(board, blocked, rooms_without(fills, ranked)) is :blocked(_, _))
 
   :fits(with_all_lifted) =
     planning.plan_group(board, blocked, rooms_without(fills, ranked)) else return []
@@ -88,7 +88,7 @@ pub fn choose_victims(
         enough = count
         plan = found
       }
-      :blocked(_) => too_few = count
+      :blocked(_, _) => too_few = count
     }
   }
 

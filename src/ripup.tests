@@ -108,6 +108,6 @@ test "something is ripped up for just the groups that would fit on the empty boa
     if attempts[number] is :fits(_) { continue }
     alone = planning.plan_group(board, group, board.channels.map(channel => channel.capacity))
     victims = victims_of(board, group, fills, rank(board, attempts))
-    expect victims.is_empty() == (alone is :blocked(_))
+    expect victims.is_empty() == (alone is :blocked(_, _))
   }
 }

@@ -40,7 +40,8 @@ pub fn route_all(
   claim before reservations.release(owner, _) { not staying.has(owner) }
   claim are_kept(result.attempts, staying)
 
-  var attempts = List<Attempt>.filled(list.groups.size, :blocked([]))  // Each is replaced below.
+  // Each of these is replaced below.
+  var attempts = List<Attempt>.filled(list.groups.size, :blocked(:no_room, []))
   for number, plan in staying {
     invariant every kept, own in staying {
       _rest.has(kept) or (attempts.get(kept) is some(:fits(laid)) and identical(laid, own))
@@ -67,7 +68,7 @@ pub fn route_all(
   for _ in 1..max_rounds {
     invariant are_kept(layout.attempts, staying) and are_kept(best.attempts, staying)
 
-    blocked = waiting.filter(number => layout.attempts[number] is :blocked(_))
+    blocked = waiting.filter(number => layout.attempts[number] is :blocked(_, _))
     victims = choose_victims(board, list.groups, layout, blocked, staying)
     if victims.is_empty() { break }
     layout.reroute(board, list.groups, blocked, victims)
@@ -167,7 +168,7 @@ fn route_group(board: Board, number: Size, group: Group) -> Attempt {
     :fits(plan) => any reservations.reserve(owner, loads) returned is_claimed {
       is_claimed and owner == number and identical(loads, plan.loads)
     }
-    :blocked(_) => reservations.reserve never returned true
+    :blocked(_, _) => reservations.reserve never returned true
   }
 
   // The planner is told just the room that the channels said they have.

@@ -127,7 +127,7 @@ test "a rip-up lets in the group that it was made for, even if that has several 
   ])
 
   list = wires_of(board, ["v,c0,a0,2,", "w,b0,c0,3,", "x,a1,c1,2,g", "y,c1,b1,2,g", "z,c0,a1,2,g"])
-  expect route_watched(board, list, 1).attempts[2] is :blocked(_)
+  expect route_watched(board, list, 1).attempts[2] is :blocked(_, _)
   expect route_watched(board, list, each(2, 20)).attempts[2] is :fits(_)
 }
 
@@ -189,7 +189,7 @@ test "the channels hold just the routed groups, and blockers still lack room at 
       :fits(plan) => for channel, fill in layout.fills {
         expect fill.shares.get(number) == plan.loads.get(channel)
       }
-      :blocked(blockers) => {
+      :blocked(_, blockers) => {
         expect not layout.fills.any(fill => fill.shares.has(number))
         expect blockers.all(blocker => blocker.needed > layout.fills[blocker.channel].room())
       }
@@ -231,7 +231,7 @@ test "nothing is ripped up for a group that's blocked by just those that stay" {
   list = wires_of(board, ["w,a0,b0,1,", "x,a0,b0,4,", "old,a0,b0,2,"])
   staying = keeping.plan_staying(board, list, earlier_of(["old a0 b0"]))
   with Segments = empty_segments(board) {
-    expect route_all(board, list, Int.max_value(), staying).attempts[1] is :blocked(_)
+    expect route_all(board, list, Int.max_value(), staying).attempts[1] is :blocked(_, _)
     expect Segments.remove never called
   }
 }
