@@ -37,7 +37,7 @@ spec fn area_in(channel: Size, legs: [Leg], routes: [Route]) -> Int {
 // A channel that was in a group's way, and the room that the group needed in it.
 pub data Blocker { channel: Size, needed: Area }
 
-pub type Reason = no_room | not_connected
+pub type Reason = no_room | not_connected | too_long
 pub type Attempt = fits(Plan) | blocked(Reason, List<Blocker>)
 
 // Whether a plan, if there is one, routes and loads all of the group's legs.
@@ -57,12 +57,51 @@ pub fn plan_group(board: Board, group: Group, rooms: [Area]) -> Attempt {
     return :blocked(:not_connected, [])
   }
 
+  attempt = first_layout(board, group, rooms)
+  :fits(first) = attempt else return attempt
+  overlong = first.find_too_long(board, group) else return attempt
+  :blocked(:too_long, first.shortest_path_blockers(board, group, rooms, overlong))
+}
+
+// Plans a group as if its wires had no limits.
+fn first_layout(board: Board, group: Group, rooms: [Area]) -> Attempt {
   // Following the bundle can crowd wires into a branch that they'd do without. But wires that go
   // their own ways only travel together if those ways happen to form a bundle.
   attempt = fit_legs(board, group, rooms, :bundle)
   if attempt is :fits(_) or group.legs.size == 1 { return attempt }
   direct = fit_legs(board, group, rooms, :shortest_path)
   if direct is :fits(plan) and plan.is_one_bundle(board) { direct } else { attempt }
+}
+
+// Returns the position of the first leg whose route is longer than its limit.
+fn Plan.find_too_long(self, board: Board, group: Group) -> Size? {
+  for position, leg in group.legs {
+    if @routes[position].is_too_long(board, leg.limit) { return position }
+  }
+
+  none
+}
+
+// Returns the channels of a leg's shortest path over the whole board that lack room for it, beside
+// the plan's other legs. There are none if that path is too long as well.
+fn Plan.shortest_path_blockers(
+  self,
+  board: Board,
+  group: Group,
+  rooms: [Area],
+  position: Size,
+) -> List<Blocker> {
+  leg = group.legs[position]
+  lengths = List<u32?>.filled_by(board.channels.size, channel => board.channels[channel].length)
+  :found(shortest) = search.cheapest_route(board, leg.from, leg.to, lengths)
+    else panic("the plan joins the leg's ends")
+  if shortest.is_too_long(board, leg.limit) { return [] }
+
+  used = Set.of(@routes[position].channels)
+  shortest.channels.sorted().filter_map(channel => {
+    needed = (@loads.get(channel) else 0) + if used.has(channel) { 0 } else { leg.area }
+    if needed > rooms[channel] { Blocker { channel, needed } } else { none }
+  })
 }
 
 // The routes that some of a group's legs already have and must keep, by each leg's position.
@@ -88,7 +127,8 @@ pub fn plan_around(board: Board, group: Group, rooms: [Area], fixed: FixedRoutes
     every channel, area in plan.loads { area <= rooms[channel] }
   }
 
-  if fit_legs(board, group, rooms, :bundle, fixed) is :fits(plan) { plan } else { none }
+  :fits(first) = fit_legs(board, group, rooms, :bundle, fixed) else return none
+  if first.find_too_long(board, group) is none { first } else { none }
 }
 
 // What a leg follows, once the earlier ones are laid.

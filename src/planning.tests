@@ -290,3 +290,51 @@ test "new wires go around a new channel that's too tight, which may spare a fixe
   expect routes_around(board, ["w,a0,e0,1,g", "x,a1,e1,2,g", "y,a1,f1,2,g"], ["w a0 e0"])
     == ["a0 e0", "a1 e1", "a1 e1 f1"]
 }
+
+test "a route may be exactly as long as its limit" {
+  board = board_of(["a0 b0 9", "b0 b1 9"])
+  expect routes(board, ["w,a0,b1,1,,20"]) == ["a0 b0 b1"]
+  expect attempt(board, ["w,a0,b1,1,,19.99"]) == :blocked(:too_long, [])
+}
+
+test "a limit holds for the wires of its group that have the same ends" {
+  board = board_of(["a0 b0 3", "a0 a1 9", "a1 b0 9"])
+  expect attempt(board, ["w,a0,b0,2,g,", "x,b0,a0,2,g,10"])
+    == :blocked(:too_long, [Blocker { channel: 0, needed: 4 }])
+}
+
+test "a wire that's too long names its shortest path's full channels, in the board's order" {
+  board = board_of(["c0 d0 1", "b0 c0 2", "a0 b0 0", "a0 a1 9", "a1 d0 9", "a0 d1 0", "d1 d0 0"])
+  expect attempt(board, [each("w,a0,d0,2,,30", "w,d0,a0,2,,30")])
+    == :blocked(:too_long, [Blocker { channel: 0, needed: 2 }, Blocker { channel: 2, needed: 2 }])
+  expect attempt(board, ["w,a0,d0,2,,29.99"]) == :blocked(:too_long, [])
+}
+
+test "if no way has room, that's the reason, even if the limit could never be met" {
+  expect attempt(board_of(["a0 b0 1"]), ["w,a0,b0,2,,5"])
+    == :blocked(:no_room, [Blocker { channel: 0, needed: 2 }])
+}
+
+// How much longer than its shortest path a wire may be, in hundredths of a millimetre.
+type Slack = Int where -1 <= it <= 9000
+
+test "one leg is routed just if a path with room is within its limit, or else it says why not" (
+  rooms: GridCapacities,
+  wire: GridWire,
+  slack: Slack,
+) {
+  board = uneven_board()
+  path = shortest_path(board, wire)
+  limit = max(path.sum(channel => Int(board.channels[channel].length)) + slack, 0)
+  leg = Leg { from: wire.from, to: wire.to, area: wire.gauge, limit: wires.Limit(limit) }
+  planned = plan_group(board, Group { legs: [leg] }, rooms.map(room => Area(room)))
+  match least_length(board, wire.from, wire.to, channel => rooms[channel] >= wire.gauge) {
+    none => expect planned is :blocked(:no_room, _)
+    some(least) if least <= limit => expect planned is :fits(_)
+    some(_) => {
+      full = path.filter(channel => slack >= 0 and rooms[channel] < wire.gauge)
+      expect planned
+        == :blocked(:too_long, full.map(channel => Blocker { channel, needed: wire.gauge }))
+    }
+  }
+}

@@ -34,8 +34,12 @@ pub fn board_of(channels: [Text]) -> Board {
   Board.parse(board_file(channels)) catch e { panic("a bad sample board: {e.message}") }
 }
 
-// Returns a wire list. Each wire is written as its row, as in "w,a0,b0,3,group".
-pub fn wire_file(rows: [Text]) -> Text { "wire,from,to,gauge,group\n{rows.join("\n")}" }
+// Returns a wire list. Each wire is written as its row, as in "w,a0,b0,3,group". The list has
+// limits if its first row has a sixth cell.
+pub fn wire_file(rows: [Text]) -> Text {
+  has_limits = rows.first() is some(row) and row.split(',').count() == 6
+  "wire,from,to,gauge,group{if has_limits { ",max_length" } else { "" }}\n{rows.join("\n")}"
+}
 
 pub fn wires_of(board: Board, rows: [Text]) -> WireList {
   WireList.parse(wire_file(rows), board) catch e { panic("a bad sample list: {e.message}") }

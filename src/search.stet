@@ -1,6 +1,7 @@
 // Finds a shortest path between two pegs, or the channels that are in the way.
 import graph
 import ./board { Board }
+import ./wires { Limit }
 
 pub data Route { pegs: List<Size>, channels: List<Size> }
 
@@ -21,6 +22,10 @@ pub spec fn Route.runs_by(self, board: Board, names: [Text]) -> Bool {
 
 pub fn Route.length(self, board: Board) -> Int {
   @channels.sum(channel => Int(board.channels[channel].length))
+}
+
+pub fn Route.is_too_long(self, board: Board, limit: Limit?) -> Bool {
+  limit is some(longest) and @length(board) > longest
 }
 
 // A wall is a set of closed channels that every way between the pegs has to cross, with none to
