@@ -92,10 +92,12 @@ fn find_standing(board: Board, list: WireList, earlier: Earlier) -> List<Standin
   groups
 }
 
-// A wire's standing route, turned the same way as its leg.
+// A wire's standing route, turned the same way as its leg. That goes by the wire's own limit, which
+// may be more than the leg's.
 fn standing_route(board: Board, list: WireList, earlier: Earlier, wire: Wire) -> Route? {
   leg = list.groups[wire.group].legs[wire.leg]
-  earlier.standing_route(board, wire.name, leg.from, leg.to)
+  route = try earlier.standing_route(board, wire.name, leg.from, leg.to)
+  if route.is_too_long(board, wire.limit) { none } else { route }
 }
 
 fn Standing.can_be_set_down(self, board: Board, rooms: [Area]) -> Bool {

@@ -77,6 +77,22 @@ test "a group is taken up if no channels join a new wire's ends" {
   expect kept(board, ["w,a0,b0,1,g", "x,a0,d0,1,g"], ["w a0 b0"]).is_empty()
 }
 
+test "an old route stands up to its wire's limit, and one that's longer takes no room" {
+  old_routes: List<Text> = ["w a0 a1 b0", "x a0 a1"]
+  expect kept(triangle(5), ["w,a0,b0,3,,24.14", "x,a0,a1,3,,"], old_routes) == ["w a0 a1 b0"]
+  expect kept(triangle(5), ["w,a0,b0,3,,24.13", "x,a0,a1,3,,"], old_routes) == ["x a0 a1"]
+}
+
+test "a wire whose old route is too long is laid as a new one, and its group stays" {
+  expect kept(triangle(9), ["w,a0,b0,1,g,10", "x,b0,c0,1,g,"], ["w a0 a1 b0", "x b0 c0"])
+    == ["w a0 b0", "x b0 c0"]
+}
+
+test "a group is taken up if a standing route is too long for another wire with the same ends" {
+  old_routes: List<Text> = ["w a0 a1 b0", each("x", "x a0 a1 b0", "x a0 b0")]
+  expect kept(triangle(9), ["w,a0,b0,1,g,", "x,a0,b0,1,g,10"], old_routes).is_empty()
+}
+
 type SmallPeg = Int where 0 <= it < 6
 type SmallPegs = List<SmallPeg> where it.size <= 4
 type Capacities = [samples.SmallCapacity; 9]
