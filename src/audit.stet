@@ -9,6 +9,7 @@ pub type Flaw =
   | missing_entry
   | wrong_ends
   | no_such_channel
+  | too_long
   | wrong_fill
   | overfilled
   | group_partly_routed
@@ -36,7 +37,11 @@ pub fn check(board: Board, list: WireList, report: Report) {
     }
 
     :routed(routed) = entry else continue
-    for channel in follow(board, numbers, wire, routed.pegs) {
+    channels = follow(board, numbers, wire, routed.pegs)
+    length = channels.sum(channel => Int(board.channels[channel].length))
+    if wire.limit is some(limit) and length > limit { fail Flaw.too_long }
+
+    for channel in channels {
       totals[channel] += wire.area
       bundles[wire.group].add(channel)
     }

@@ -83,3 +83,14 @@ test "a channel is held to the board's capacity, and not to the one that's repor
   report = report_of(triangle(5), "a0 b0", "b0 a0", [5, 0, 0])
   expect check(board, pair(board), report) fails :overfilled
 }
+
+test "each wire is held to its own limit" {
+  board = triangle(5)
+  report = report_of(board, "a0 a1 b0", "b0 a1 a0", [0, 5, 5])
+  check(board, wires_of(board, ["w,a0,b0,2,g,", "x,b0,a0,3,g,24.14"]), report)
+  expect check(
+    board,
+    wires_of(board, ["w,a0,b0,2,g,", "x,b0,a0,3,g,24.13"]),
+    report,
+  ) fails :too_long
+}
