@@ -6,8 +6,9 @@ import ./reservations { Loads }
 import ./search { Route }
 import ./wires { Group, Leg }
 
-// There's a route for each of the group's legs, in order.
-pub data Plan { routes: List<Route>, loads: Loads }
+// There's a route for each of the group's legs, in order. `too_tight` has the channels that the
+// group went around, with the room that it would have needed there.
+pub data Plan { routes: List<Route>, loads: Loads, too_tight: Loads }
 
 // Whether each leg has a route from its one end to its other.
 pub spec fn Plan.connects(self, board: Board, legs: [Leg]) -> Bool {
@@ -99,7 +100,8 @@ fn Plan.shortest_path_blockers(
 
   used = Set.of(@routes[position].channels)
   shortest.channels.sorted().filter_map(channel => {
-    needed = (@loads.get(channel) else 0) + if used.has(channel) { 0 } else { leg.area }
+    with_leg = (@loads.get(channel) else 0) + if used.has(channel) { 0 } else { leg.area }
+    needed = @too_tight.get(channel) else with_leg
     if needed > rooms[channel] { Blocker { channel, needed } } else { none }
   })
 }
@@ -190,7 +192,7 @@ fn lay_legs(
   claim if result is :fits(plan) { plan.keeps(fixed) }
 
   fixed_channels = fixed.values().flat_map(route => route.channels)
-  var plan = Plan { routes: [], loads: Map() }
+  var plan = Plan { routes: [], loads: Map(), too_tight }
   for done, leg in group.legs {
     invariant plan.connects(board, group.legs[..done])
     invariant plan.has_whole_loads(group.legs[..done])

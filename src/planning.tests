@@ -338,3 +338,9 @@ test "one leg is routed just if a path with room is within its limit, or else it
     }
   }
 }
+
+test "a wire that's too long because its group went around a channel names what the group needed" {
+  board = board_of(["a0 b0 4", "a0 a1 9", "a1 b0 9", "b0 c0 9"])
+  expect attempt(board, ["w,a0,c0,3,g,", "x,a0,b0,2,g,10"])
+    == :blocked(:too_long, [Blocker { channel: 0, needed: 5 }])
+}
