@@ -61,6 +61,25 @@ pub fn plan_group(board: Board, group: Group, rooms: [Area]) -> Attempt {
   attempt = first_layout(board, group, rooms)
   :fits(first) = attempt else return attempt
   overlong = first.find_too_long(board, group) else return attempt
+
+  // The group is laid again in the same two ways, but a leg may now leave it to be short enough.
+  if group.legs.size > 1 {
+    on_trunk = fit_legs(board, group, rooms, :bundle, heeds_limits: true)
+    if on_trunk is :fits(plan) and plan.can_replace(first, board, group) { return on_trunk }
+
+    direct = fit_legs(board, group, rooms, :shortest_path, heeds_limits: true)
+    if direct is :fits(plan)
+        and plan.find_too_long(board, group) is none
+        and plan.is_one_bundle(board) {
+      return direct
+    }
+
+    // The first leg that was too long may have found a way, and then it's not the one to blame.
+    if on_trunk is :fits(plan) and plan.find_too_long(board, group) is some(position) {
+      return :blocked(:too_long, plan.shortest_path_blockers(board, group, rooms, position))
+    }
+  }
+
   :blocked(:too_long, first.shortest_path_blockers(board, group, rooms, overlong))
 }
 
@@ -81,6 +100,15 @@ fn Plan.find_too_long(self, board: Board, group: Group) -> Size? {
   }
 
   none
+}
+
+// Whether the legs that left the first layout made this one short enough, with no loop and without
+// breaking it into more parts.
+fn Plan.can_replace(self, first: Plan, board: Board, group: Group) -> Bool {
+  @find_too_long(board, group) is none
+    and count_parts(board, @loads) is some(parts)
+    and count_parts(board, first.loads) is some(first_parts)
+    and parts <= first_parts
 }
 
 // Returns the channels of a leg's shortest path over the whole board that lack room for it, beside
@@ -130,7 +158,10 @@ pub fn plan_around(board: Board, group: Group, rooms: [Area], fixed: FixedRoutes
   }
 
   :fits(first) = fit_legs(board, group, rooms, :bundle, fixed) else return none
-  if first.find_too_long(board, group) is none { first } else { none }
+  if first.find_too_long(board, group) is none { return first }
+
+  :fits(plan) = fit_legs(board, group, rooms, :bundle, fixed, heeds_limits: true) else return none
+  if plan.can_replace(first, board, group) { plan } else { none }
 }
 
 // What a leg follows, once the earlier ones are laid.
@@ -144,12 +175,15 @@ fn Preference.shared_cost(self, length: u32) -> u32 {
   }
 }
 
+// With `heeds_limits`, a leg that would be too long takes its own route, if that's short enough.
+// The plan may then have a loop, and may still have a leg that's too long.
 fn fit_legs(
   board: Board,
   group: Group,
   rooms: [Area],
   preference: Preference,
   fixed: FixedRoutes = Map(),
+  heeds_limits: Bool = false,
 ) -> Attempt {
   proved require all_connect(fixed, board, group.legs)
   claim result.is_sound(board, group)
@@ -162,7 +196,7 @@ fn fit_legs(
   // much, the whole group goes around it, since taking some legs out would split the bundle.
   var too_tight: Loads = Map()
   loop {
-    attempt = lay_legs(board, group, rooms, too_tight, preference, fixed)
+    attempt = lay_legs(board, group, rooms, too_tight, preference, fixed, heeds_limits)
     :fits(plan) = attempt else return attempt
     if plan.loads.all((channel, area) => area <= rooms[channel]) { return attempt }
 
@@ -171,7 +205,7 @@ fn fit_legs(
       if area > rooms[channel] { too_tight[channel] = area }
     }
 
-    // Only a fixed route's channels are used again after they've been found too tight.
+    // Only a fixed route's channels are overfilled again after they've been found too tight.
     if too_tight.size == known_count {
       return :blocked(:no_room, too_tight.map((channel, needed) => Blocker { channel, needed }))
     }
@@ -186,6 +220,7 @@ fn lay_legs(
   too_tight: Loads,
   preference: Preference,
   fixed: FixedRoutes,
+  heeds_limits: Bool,
 ) -> Attempt {
   proved require all_connect(fixed, board, group.legs)
   claim result.is_sound(board, group)
@@ -205,23 +240,59 @@ fn lay_legs(
     var costs = costs_for(board, leg.area, rooms)
     for channel, _ in too_tight { costs[channel] = none }
     for channel in fixed_channels { costs[channel] = 0 }
-    for channel, _ in plan.loads {
+    for channel, area in plan.loads {
+      // A leg's own route may use a channel that's too tight for the whole group.
+      if too_tight.has(channel) and area + leg.area > rooms[channel] { continue }
       costs[channel] = preference.shared_cost(board.channels[channel].length)
     }
 
     // Sharing is only meant to break a tie, but what it saves adds up, and can hide a shorter path.
     // That stops mattering once the group has to leave its shortest paths, to go around a channel.
     may_hide_shortest = preference is :shortest_path and too_tight.is_empty() and done > 0
-    match search.cheapest_route(board, leg.from, leg.to, costs) {
-      :found(route) if may_hide_shortest => plan.add(shorten(board, leg, rooms, route), leg.area)
-      :found(route) => plan.add(route, leg.area)
+    var route = match search.cheapest_route(board, leg.from, leg.to, costs) {
+      :found(found) if may_hide_shortest => shorten(board, leg, rooms, found)
+      :found(found) => found
       :walled_off(wall) => return :blocked(:no_room, wall.map(channel => {
         Blocker { channel, needed: too_tight.get(channel) else leg.area }
       }))
     }
+
+    if heeds_limits and route.is_too_long(board, leg.limit) {
+      route = own_route(board, leg, rooms, plan.loads_with(fixed, group)) else route
+    }
+
+    plan.add(route, leg.area)
   }
 
   :fits(plan)
+}
+
+// Returns the loads of a plan that's being laid, together with the fixed routes that are to come.
+fn Plan.loads_with(self, fixed: FixedRoutes, group: Group) -> Loads {
+  var loads = @loads
+  for position, route in fixed {
+    if position < @routes.size { continue }
+    for channel in route.channels { loads.get_or_insert(channel, 0) += group.legs[position].area }
+  }
+
+  loads
+}
+
+// Returns a shortest route that has room for the leg beside its group's loads, if that's within its
+// limit.
+fn own_route(board: Board, leg: Leg, rooms: [Area], loads: Loads) -> Route? {
+  claim if result is some(route) { route.connects(board, leg.from, leg.to) }
+
+  var left = copy rooms
+  for channel, area in loads { left[channel] = max(left[channel] - area, 0) }
+  var costs = costs_for(board, leg.area, left)
+  for channel, _ in loads {
+    costs[channel] = costs[channel].map(length => Preference.shortest_path.shared_cost(length))
+  }
+
+  :found(sharing) = search.cheapest_route(board, leg.from, leg.to, costs) else return none
+  route = shorten(board, leg, left, sharing)
+  if route.is_too_long(board, leg.limit) { none } else { route }
 }
 
 // Returns a shortest route that has room for the leg, or the given one if that's as short.
@@ -257,8 +328,13 @@ fn Plan.add(edit self, take route: Route, area: Area) {
 // Whether the routes form no loop, and hang together by the pegs that they share. A route that has
 // no channels needn't touch the others.
 fn Plan.is_one_bundle(self, board: Board) -> Bool {
-  var pegs = join_pegs(board, @loads) else return false
-  Set.of(@loads.map((channel, _) => pegs.find(board.channels[channel].from))).size <= 1
+  count_parts(board, @loads) is some(parts) and parts <= 1
+}
+
+// Returns how many separate bundles the loaded channels form, or none if they form a loop.
+fn count_parts(board: Board, loads: Loads) -> Size? {
+  var pegs = try join_pegs(board, loads)
+  Set.of(loads.map((channel, _) => pegs.find(board.channels[channel].from))).size
 }
 
 pub fn forms_loop(board: Board, loads: Loads) -> Bool { join_pegs(board, loads) is none }

@@ -344,3 +344,89 @@ test "a wire that's too long because its group went around a channel names what 
   expect attempt(board, ["w,a0,c0,3,g,", "x,a0,b0,2,g,10"])
     == :blocked(:too_long, [Blocker { channel: 0, needed: 5 }])
 }
+
+// A trunk from a0 to i0. By way of it, e3 is 70 mm from a0 and from i0, and straight it's 50 mm.
+fn roof(trunk: Int, left: Int) -> Board {
+  board_of(["a0 e0 {trunk}", "e0 i0 9", "e0 e3 9", "a0 e3 {left}", "e3 i0 9", "e3 e4 9"])
+}
+
+test "only a wire that would be too long leaves its trunk" {
+  expect routes(roof(9, 9), ["w,a0,i0,1,g,", "x,a0,e3,1,g,70"]) == ["a0 e0 i0", "a0 e0 e3"]
+  expect routes(roof(9, 9), ["w,a0,i0,1,g,", "x,a0,e3,1,g,69.99", "y,i0,e4,1,g,"])
+    == ["a0 e0 i0", "a0 e3", "i0 e0 a0 e3 e4"]
+}
+
+test "a limit that the group's layout meets changes nothing, even if an earlier try passed it" {
+  expect routes(roof(4, 9), ["w,a0,i0,3,g,", "x,a0,e3,2,g,50"]) == ["a0 e3 i0", "a0 e3"]
+}
+
+test "a wire that would be too long may use a channel that the rest of its group avoids" {
+  board = roof(4, 9)
+  expect routes(board, ["w,a0,i0,3,g,", "x,a0,e0,2,g,40"]) == ["a0 e3 i0", "a0 e0"]
+  expect routes(board, ["x,a0,e0,2,g,40", "w,a0,i0,3,g,"]) == ["a0 e0", "a0 e3 i0"]
+  expect attempt(board, ["w,a0,i0,3,g,80", "x,a0,e0,2,g,40"])
+    == :blocked(:too_long, [Blocker { channel: 0, needed: 5 }])
+}
+
+test "later wires follow it there, while they fit" {
+  board = board_of(["a0 e0 4", "e0 i0 9", "a0 e3 9", "e3 i0 9", "e3 e1 9", "e1 e0 9", "e0 f1 9"])
+  expect routes(board, ["w,a0,i0,3,g,", "x,a0,e0,2,g,40", "y,a0,f1,2,g,"])
+    == ["a0 e3 i0", "a0 e0", "a0 e0 f1"]
+}
+
+test "if a wire's own path would make a loop, the others may take theirs too" {
+  expect routes(roof(9, 9), ["w,a0,i0,1,g,", "x,a0,e3,1,g,", "y,a0,e4,1,g,60"])
+    == ["a0 e0 i0", "a0 e3", "a0 e3 e4"]
+}
+
+test "a group makes no loop to keep within its limits" {
+  expect attempt(roof(9, 9), ["w,a0,i0,1,g,", "x,a0,e3,1,g,50", "y,i0,e3,1,g,50"])
+    == :blocked(:too_long, [])
+}
+
+test "a group isn't broken up to keep within its limits, but a part may be apart already" {
+  expect attempt(rails(9, 9), ["w,a0,f0,2,g,", "x,a1,f1,3,g,50"]) == :blocked(:too_long, [])
+
+  board = board_of(["a0 e0 9", "e0 i0 9", "e0 e3 9", "a0 e3 9", "y0 z0 9"])
+  expect routes(board, ["w,a0,i0,1,g,", "x,a0,e3,1,g,50", "y,y0,z0,1,g,"])
+    == ["a0 e0 i0", "a0 e3", "y0 z0"]
+}
+
+test "the blocking channels are those of the wire that found no way" {
+  board = board_of(["a0 e0 9", "e0 i0 9", "e0 e3 9", "a0 e3 9", "i0 i3 1", "i0 l2 9", "l2 i3 9"])
+  expect attempt(board, ["w,a0,i0,1,g,", "x,a0,e3,1,g,50", "y,i0,i3,2,g,30"])
+    == :blocked(:too_long, [Blocker { channel: 4, needed: 2 }])
+}
+
+test "of its equally short paths, a wire that leaves the trunk takes one that makes no loop" {
+  (upper, lower, trunk) = each((9, 1, "a0 b0 b1"), (1, 9, "a0 a1 b1"))
+  board = board_of([
+    "a0 b0 {upper}",
+    "b0 b1 {upper}",
+    "a0 a1 {lower}",
+    "a1 b1 {lower}",
+    "b1 f1 9",
+    "f1 f4 9",
+    "b1 f4 9",
+    "y0 z0 9",
+  ])
+
+  expect routes(board, ["w,a0,f1,2,g,", "x,a0,f4,1,g,70", "y,y0,z0,1,g,"])
+    == ["{trunk} f1", "{trunk} f4", "y0 z0"]
+}
+
+test "a new wire that would be too long leaves a fixed trunk, unless that makes a loop" {
+  rows: List<Text> = ["x,a0,e3,1,g,50", "w,a0,i0,1,g,"]
+  expect routes_around(roof(9, 9), rows, ["w a0 e0 i0"]) == ["a0 e3", "a0 e0 i0"]
+  expect routes_around(roof(9, 9), rows, ["w a0 e0 e3 i0"]).is_empty()
+}
+
+test "its own path leaves room for a fixed route that's later in the list" {
+  board = board_of([
+    "a0 b0 1", "b0 f0 9", "a0 c1 9", "c1 f0 9", "a0 a9 9", "a9 f9 9", "f9 f1 9", "f1 f0 2",
+  ])
+
+  rows: List<Text> = ["x,a0,f0,1,g,60", "v,a0,b0,1,g,", "w,a0,f1,1,g,"]
+  expect routes_around(board, rows, ["v a0 b0", "w a0 a9 f9 f1"])
+    == ["a0 c1 f0", "a0 b0", "a0 a9 f9 f1"]
+}
