@@ -93,8 +93,7 @@ fn expect_outcomes(run: CommandResult, outcomes: [Text], fills: [Int]) -> Report
   printed = json.decode<Report>(run.stdout)
   expect printed.wires.map(entry => outcome_of(entry)) == outcomes
   expect printed.channels.map(channel => channel.fill) == fills
-  expect run.exit_code
-    == if outcomes.any(outcome => outcome.starts_with("no_room")) { 1 } else { 0 }
+  expect run.exit_code == if outcomes.any(outcome => outcome.contains(":")) { 1 } else { 0 }
   printed
 }
 
@@ -372,6 +371,96 @@ test "a mistake in the old report names its file, and exits with 2" with scenari
 
     run = run_command("board wires --keep board")
     expect run.exit_code == 2 and run.stdout.is_empty() and run.stderr.contains("wires")
+  })
+}
+
+// Routes the rows on the kite from nothing.
+fn expect_on_kite(capacities: [Int], rows: [Text], outcomes: [Text], fills: [Int]) {
+  channels = List.filled_by(capacities.size, i => "{kite_channels[i]} {capacities[i]}")
+  expect_routing(kite, channels, rows, outcomes, fills)
+}
+
+const roomy: List<Int> = List.filled(7, 1000)
+
+test "a wire may be exactly as long as its limit, and a blank is no limit" with scenarios {
+  expect_on_kite(
+    roomy,
+    [
+      "exact,A,D,150,,125.29", "short,A,D,150,,125.28", "free,A,C,400,,", "jumper,E,E,150,,0",
+      "far,C,E,150,,1000000",
+    ],
+    ["A D", "too_long: ", "A B C", "E", "C E"],
+    [400, 400, 150, 0, 0, 0, 150],
+  )
+}
+
+test "a wire that can't go around names the full channels of its shortest path" with scenarios {
+  expect_on_kite(
+    [300, 399, 1000, 1000, 1000, 1000, 1000],
+    ["supply,A,C,400,,233.45", "heater,C,A,400,,233.44", "pump,A,C,400,,199.9"],
+    ["A D C", "too_long: A-B needs 400 of 300, B-C needs 400 of 399", "too_long: "],
+    [0, 0, 400, 400, 0, 0, 0],
+  )
+}
+
+test "a wire is ripped up for one that would be too long" with scenarios {
+  expect_on_kite(
+    [150, 1000, 1000, 1000, 1000, 1000, 1000],
+    ["lamp,A,C,150,,", "stub,A,B,150,,120"],
+    ["A D C", "A B"],
+    [150, 0, 150, 150, 0, 0, 0],
+  )
+}
+
+test "a wire follows its trunk only as far as its limit allows" with scenarios {
+  expect_on_kite(
+    roomy,
+    [
+      "left-feed,A,C,400,left,", "left-sense,A,D,150,left,160.81", "right-feed,A,C,400,right,",
+      "right-sense,A,D,150,right,160.82",
+    ],
+    ["A B C", "A D", "A B C", "A B D"],
+    [950, 800, 150, 0, 150, 0, 0],
+  )
+}
+
+test "a wire with a limit keeps the other reasons, if no way has room" with scenarios {
+  expect_routing(
+    kite + [Text("F 300 0")],
+    kite_channels.map(ends => "{ends} {if ends.contains("E") { 100 } else { 1000 }}"),
+    ["horn,A,E,150,,500", "tail,A,F,150,,10"],
+    ["no_room: A-E needs 150 of 100, E-C needs 150 of 100", "not_connected: "],
+    [0, 0, 0, 0, 0, 0, 0],
+  )
+}
+
+test "a wire is moved or lost if its old route is longer than its present limit" with scenarios {
+  Revision {
+    capacities: roomy,
+    rows: ["horn,A,C,150,,269.15", "lamp,A,C,150,,269.14", "fan,A,C,400,,150"],
+    old_routes: ["horn A E C", "lamp A E C", "fan A B C"],
+  }.gives(
+    ["A E C", "A B C", "too_long: "],
+    [150, 150, 0, 0, 0, 150, 150],
+    ["lamp moved", "fan lost"],
+  )
+}
+
+test "a wire that stays isn't ripped up for one that would be too long" with scenarios {
+  Revision {
+    capacities: [200, 1000, 1000, 1000, 1000, 1000, 1000],
+    rows: ["lamp,A,C,150,,", "stub,A,B,150,,120"],
+    old_routes: ["lamp A B C"],
+  }.gives(["A B C", "too_long: A-B needs 150 of 50"], [150, 150, 0, 0, 0, 0, 0], [])
+}
+
+test "a limit that can't be read names its wire, and exits with 2" with scenarios {
+  with_files(["a0 b0 5"], ["lamp,a0,b0,1,,250.5", "stub,a0,b0,1,,120.125"], () => {
+    expect run_command("board wires") == CommandResult {
+      exit_code: 2,
+      stderr: "formboard: \"wires\": wire stub: max_length 120.125 isn't a number from 0 to 1000000 "
+        + "with at most two decimal places\n",
+    }
   })
 }
 
