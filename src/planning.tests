@@ -1,6 +1,6 @@
 import ./samples {
   GridCapacities, GridPeg, GridWire, GridWires, board_of, earlier_of, grid_of, grid_wires_of,
-  least_length, wires_of,
+  least_length, wires_of, Slack,
 }
 import ./wires { Leg }
 
@@ -206,6 +206,13 @@ test "a group is routed if its wires' shortest paths form one bundle that has ro
 
   expect plan_group(board, Group { legs }, rooms) is :fits(_)
   expect plan_group(board, Group { legs: legs.reversed() }, rooms) is :fits(_)
+
+  // That holds with the tightest limits that those paths meet, on any of the wires.
+  for i, edit leg in legs {
+    if spare[i] % 2 == 0 { leg.limit = samples.limit_of(board, leg.from, leg.to, 0) }
+  }
+
+  expect plan_group(board, Group { legs }, rooms) is :fits(_)
 }
 
 test "a group only leaves its trunk if that's blocked, for shortest paths that form one bundle" (
@@ -315,9 +322,6 @@ test "if no way has room, that's the reason, even if the limit could never be me
     == :blocked(:no_room, [Blocker { channel: 0, needed: 2 }])
 }
 
-// How much longer than its shortest path a wire may be, in hundredths of a millimetre.
-type Slack = Int where -1 <= it <= 9000
-
 test "one leg is routed just if a path with room is within its limit, or else it says why not" (
   rooms: GridCapacities,
   wire: GridWire,
@@ -325,8 +329,8 @@ test "one leg is routed just if a path with room is within its limit, or else it
 ) {
   board = uneven_board()
   path = shortest_path(board, wire)
-  limit = max(path.sum(channel => Int(board.channels[channel].length)) + slack, 0)
-  leg = Leg { from: wire.from, to: wire.to, area: wire.gauge, limit: wires.Limit(limit) }
+  limit = samples.limit_of(board, wire.from, wire.to, slack)
+  leg = Leg { from: wire.from, to: wire.to, area: wire.gauge, limit }
   planned = plan_group(board, Group { legs: [leg] }, rooms.map(room => Area(room)))
   match least_length(board, wire.from, wire.to, channel => rooms[channel] >= wire.gauge) {
     none => expect planned is :blocked(:no_room, _)
@@ -429,4 +433,55 @@ test "its own path leaves room for a fixed route that's later in the list" {
   rows: List<Text> = ["x,a0,f0,1,g,60", "v,a0,b0,1,g,", "w,a0,f1,1,g,"]
   expect routes_around(board, rows, ["v a0 b0", "w a0 a9 f9 f1"])
     == ["a0 c1 f0", "a0 b0", "a0 a9 f9 f1"]
+}
+
+test "limits only change a layout that passes one, and then make no loop and break nothing up" (
+  capacities: GridCapacities,
+  wires: [GridWire; 4],
+  slacks: [Slack?; 4],
+) {
+  board = uneven_board()
+  rooms = capacities.map(capacity => Area(12 - capacity))
+  var legs = List<Leg>()
+  for i, wire in wires {
+    limit = slacks[i].map(slack => samples.limit_of(board, wire.from, wire.to, slack))
+    legs.push(Leg { from: wire.from, to: wire.to, area: wire.gauge, limit })
+    planned = plan_group(board, Group { legs }, rooms)
+    unlimited =
+      plan_group(board, Group { legs: legs.map(leg => Leg { ..leg, limit: none }) }, rooms)
+    if unlimited is :fits(first) and not meets_limits(board, first, legs) {
+      expect_short_or_too_long(board, legs, rooms, first, planned)
+    } else {
+      expect planned == unlimited
+    }
+  }
+}
+
+fn meets_limits(board: Board, plan: Plan, legs: [Leg]) -> Bool {
+  for i, leg in legs {
+    length = plan.routes[i].channels.sum(channel => Int(board.channels[channel].length))
+    if length > (leg.limit else length) { return false }
+  }
+
+  true
+}
+
+fn expect_short_or_too_long(
+  board: Board,
+  legs: [Leg],
+  rooms: [Area],
+  first: Plan,
+  planned: Attempt,
+) {
+  match planned {
+    :fits(plan) => {
+      channels = Set.of(plan.loads.keys())
+      expect meets_limits(board, plan, legs) and not has_loop(board, channels)
+      expect hang_together(board, channels) or not hang_together(board, Set.of(first.loads.keys()))
+    }
+    :blocked(reason, blockers) => {
+      expect reason is :too_long and blockers.map(blocker => blocker.channel).is_sorted()
+      expect blockers.all(blocker => blocker.needed > rooms[blocker.channel])
+    }
+  }
 }

@@ -235,3 +235,22 @@ test "nothing is ripped up for a group that's blocked by just those that stay" {
     expect Segments.remove never called
   }
 }
+
+test "whoever gets there first, wires with limits end up on the short way" {
+  board = board_of(["a0 b0 4", "b0 c0 4", "a0 b1 9", "b1 c0 9"])
+  list = wires_of(board, ["free,a0,c0,2,,", "w,a0,c0,2,,20", "x,c0,a0,2,,28.27", "y,a0,c0,2,,19"])
+  simulate(only: [], () => {
+    layout = route_watched(board, list, 3)
+    expect layout.fills.map(fill => fill.shares.keys().sorted()) == [[1, 2], [1, 2], [0], [0]]
+    expect layout.attempts[3] == :blocked(:too_long, [])
+  })
+}
+
+test "nothing is ripped up for a wire that's too long even on the empty board" {
+  board = board_of(["a0 b0 2", "a0 a1 4", "a1 b0 4"])
+  list = wires_of(board, ["w,a0,b0,2,,", "x,a0,b0,{each("2,,9.99", "3,,10")}"])
+  with Segments = empty_segments(board) {
+    expect route_all(board, list, Int.max_value()).attempts[1] is :blocked(:too_long, _)
+    expect Segments.remove never called
+  }
+}

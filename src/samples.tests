@@ -1,7 +1,7 @@
 // Boards, wire lists and earlier reports for the tests.
 import ./board { Board }
 import ./earlier { Earlier }
-import ./wires { WireList }
+import ./wires { Limit, WireList }
 
 // Returns a board file. Each channel is written as in "a0 b0 10", which joins those pegs and has a
 // capacity of 10. A peg's letter is its column and its digit is its row, and they're 10 mm apart.
@@ -119,4 +119,13 @@ pub fn least_length(board: Board, from: Size, to: Size, is_open: fn(Size) -> Boo
   }
 
   lengths.get(to)
+}
+
+// How much longer than its shortest path a wire may be, in hundredths of a millimetre.
+pub type Slack = Int where -1 <= it <= 9000
+
+// The limit that gives a wire this much slack.
+pub fn limit_of(board: Board, from: Size, to: Size, slack: Int) -> Limit {
+  shortest = least_length(board, from, to, _ => true) else panic("a sample board is connected")
+  Limit(max(shortest + slack, 0))
 }
