@@ -1,4 +1,5 @@
 import ./audit
+import ./board { Millimetres }
 import ./report { Report }
 import ./reservations { Segments }
 import ./router
@@ -109,10 +110,15 @@ data RevisedWire {
 }
 
 type RevisedWires = [RevisedWire; 6]
+
+// How much longer than its shortest path each wire may be, in steps of 30 mm.
+type Slacks = [samples.SmallCapacity?; 6]
+const no_limits: Slacks = [none; 6]
+
 data Revision { board: Board, list: WireList, earlier: Earlier }
 
 // No two sets of this board's channels are equally long, so a wire never has a choice of ways.
-fn revision_of(capacities: Capacities, wires: RevisedWires) -> Revision {
+fn revision_of(capacities: Capacities, wires: RevisedWires, slacks: Slacks) -> Revision {
   pegs: List<Text> = ["0 0 0", "1 103 7", "2 211 -13", "3 -9 89", "4 97 131", "5 229 109"]
   ends: List<Text> = ["0 1", "1 2", "3 4", "4 5", "0 3", "1 4", "2 5", "0 4", "1 5"]
   channels = List.filled_by(9, i => "{ends[i]} {9 - capacities[i]}")
@@ -121,7 +127,11 @@ fn revision_of(capacities: Capacities, wires: RevisedWires) -> Revision {
   var rows = List<Text>(), earlier = Earlier {}
   for i, wire in wires {
     group = if wire.group is :alone { "" } else { wire.group.name }
-    rows.push("w{i},{wire.from},{wire.to},{wire.gauge},{group}")
+    limit = slacks[i].map(slack => {
+      Millimetres.units(samples.limit_of(board, wire.from, wire.to, slack * 3000)).text()
+    })
+
+    rows.push("w{i},{wire.from},{wire.to},{wire.gauge},{group},{limit else ""}")
     ways = paths_between(board, [wire.from], wire.to)
     earlier.routes["w{i}"] = match wire.was {
       :path(choice) => names_of(ways[Int(choice) % ways.size].reversed())
@@ -194,6 +204,24 @@ fn Revision.has_loop(self, bundle: [Size]) -> Bool {
   })
 }
 
+// How many separate bundles these channels form, if they form no loop.
+fn Revision.part_count(self, bundle: [Size]) -> Int {
+  pegs = Set.of(bundle.flat_map(c => copy [@board.channels[c].from, @board.channels[c].to][..]))
+  pegs.size - Set.of(bundle).size
+}
+
+fn Revision.length(self, pegs: Pegs) -> Int {
+  channels_along(@board, pegs).sum(channel => Int(@board.channels[channel].length))
+}
+
+fn Revision.allows(self, wire: Wire, pegs: Pegs) -> Bool {
+  @length(pegs) <= (wire.limit else return true)
+}
+
+fn Revision.is_short(self, laid: Laid) -> Bool {
+  laid.all((i, pegs) => @allows(@list.wires[i], pegs))
+}
+
 // The ticket's first step.
 fn Revision.set_down(self) -> Laid {
   var laid: Laid = Map()
@@ -203,6 +231,7 @@ fn Revision.set_down(self) -> Laid {
       if wire.group != group { continue }
       old_pegs = @earlier.routes.get(wire.name) else continue
       for path in paths_between(@board, [wire.from], wire.to) {
+        if not @allows(wire, path) { continue }
         if old_pegs == names_of(path) or old_pegs == names_of(path.reversed()) { tried[i] = path }
       }
     }
@@ -218,7 +247,7 @@ fn Revision.staying(self) -> Laid {
   var laid = @set_down()
   for group in 0..@list.groups.size {
     if not laid.any((i, _) => @list.wires[i].group == group) { continue }
-    match @with_other_wires(laid, group, []) {
+    match @within_limits(laid, group) {
       some(whole) => laid = whole
       none => laid.retain((i, _) => @list.wires[i].group != group)
     }
@@ -227,26 +256,77 @@ fn Revision.staying(self) -> Laid {
   laid
 }
 
-fn Revision.with_other_wires(self, laid: Laid, group: Size, avoided: [Size]) -> Laid? {
+fn Revision.within_limits(self, laid: Laid, group: Size) -> Laid? {
+  first = try @with_other_wires(laid, group, [], may_leave: false)
+  if @is_short(first) { return first }
+
+  second = try @with_other_wires(laid, group, [], may_leave: true)
+  bundle = @bundle(second, group)
+  is_whole = not @has_loop(bundle) and @part_count(bundle) <= @part_count(@bundle(first, group))
+  if is_whole and @is_short(second) { second } else { none }
+}
+
+// The wires of a wire's group that have its ends, with itself, by their places in the list.
+fn Revision.twins(self, wire: Wire) -> List<Size> {
+  List.filled_by(@list.wires.size, i => Size(i)).filter(i => {
+    (@list.wires[i].group, @list.wires[i].leg) == (wire.group, wire.leg)
+  })
+}
+
+// Puts a wire and its twins on one path.
+fn Revision.lay(self, edit laid: Laid, wire: Wire, path: Pegs) {
+  for i in @twins(wire) {
+    laid[i] = if @list.wires[i].from == path[0] { path } else { path.reversed() }
+  }
+}
+
+fn Revision.with_other_wires(
+  self,
+  laid: Laid,
+  group: Size,
+  avoided: [Size],
+  may_leave: Bool,
+) -> Laid? {
   var tried = laid
+  for i, path in laid {
+    if @list.wires[i].group == group { @lay(edit tried, @list.wires[i], path) }
+  }
+
+  old_bundle = @bundle(laid, group)
   for i, wire in @list.wires {
-    if wire.group != group or laid.has(i) { continue }
+    if wire.group != group or tried.has(i) { continue }
     bundle = @bundle(tried, group)
     area = @list.groups[group].legs[wire.leg].area
-    open_paths = paths_between(@board, [wire.from], wire.to).filter(path => {
-      channels_along(@board, path)
-        .all(c => bundle.has(c) or (not avoided.has(c) and area <= @room(laid, c)))
+    paths = paths_between(@board, [wire.from], wire.to)
+    open_paths = paths.filter(path => {
+      channels_along(@board, path).all(c => {
+        if avoided.has(c) {
+          bundle.has(c) and area <= @room(tried, c)
+        } else {
+          bundle.has(c) or area <= @room(laid, c)
+        }
+      })
     })
 
-    tried[i] = try open_paths.min_by(path => {
+    way = try open_paths.min_by(path => {
       channels_along(@board, path)
         .sum(c => if bundle.has(c) { 0 } else { Int(@board.channels[c].length) })
     })
+
+    short_paths = paths.filter(path => @twins(wire).all(twin => @allows(@list.wires[twin], path)))
+    own = short_paths.filter(path => channels_along(@board, path).all(c => area <= @room(tried, c)))
+    is_leaving = may_leave and not short_paths.has(way)
+    @lay(
+      edit tried,
+      wire,
+      if is_leaving { own.min_by(path => @length(path)) else way } else { way },
+    )
   }
 
   if @overfilled(tried).is_empty() { return tried }
-  avoidable = @overfilled(tried).filter(channel => not @bundle(laid, group).has(channel))
-  if avoidable.is_empty() { none } else { @with_other_wires(laid, group, avoided + avoidable) }
+  avoidable = @overfilled(tried).filter(channel => not old_bundle.has(channel))
+  if avoidable.is_empty() { return none }
+  @with_other_wires(laid, group, avoided + avoidable, may_leave)
 }
 
 fn Revision.run(self, rounds: Int) -> Report {
@@ -262,9 +342,10 @@ type Rounds = Int where 1 <= it <= 4
 test "the groups that stay are those of a slow model, and are reported on its routes" (
   capacities: Capacities,
   wires: RevisedWires,
+  slacks: Slacks,
   rounds: Rounds,
 ) {
-  revision = revision_of(capacities, wires)
+  revision = revision_of(capacities, wires, each(no_limits, slacks))
   printed = revision.run(rounds)
   audit.check(revision.board, revision.list, printed)
 
@@ -280,9 +361,10 @@ test "the groups that stay are those of a slow model, and are reported on its ro
 test "if nothing was revised, keeping a report moves no wire and loses none" (
   capacities: Capacities,
   wires: RevisedWires,
+  slacks: Slacks,
   rounds: (Rounds, Rounds),
 ) {
-  revision = revision_of(capacities, wires)
+  revision = revision_of(capacities, wires, each(no_limits, slacks))
   first = revision.run(rounds.0)
   second = Revision { ..revision, earlier: Earlier.parse(first.to_json()) }.run(rounds.1)
   for i, entry in first.wires {
@@ -290,4 +372,24 @@ test "if nothing was revised, keeping a report moves no wire and loses none" (
   }
 
   expect second.changes is some(changes) and changes.all(entry => entry.change is :added)
+}
+
+test "a wire that's alone is routed just if a path with room is within its limit, whatever is kept" (
+  capacities: Capacities,
+  wires: RevisedWires,
+  slacks: Slacks,
+) {
+  revision = revision_of(capacities, wires, slacks)
+  for wire in revision.list.wires {
+    limit = wire.limit.map(units => Millimetres.units(units).text()) else ""
+    list = wires_of(revision.board, ["{wire.name},{wire.from},{wire.to},{wire.area},,{limit}"])
+    has_way = paths_between(revision.board, [wire.from], wire.to).any(path => {
+      revision.allows(wire, path)
+        and channels_along(revision.board, path).all(c => wire.area <= revision.room(Map(), c))
+    })
+
+    printed = Revision { ..revision, list }.run(1)
+    audit.check(revision.board, list, printed)
+    expect (printed.wires[0] is :routed(_)) == has_way
+  }
 }
