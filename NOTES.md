@@ -75,10 +75,10 @@
 - A group's wires that have the same ends take one path, so the least of their limits holds for all.
 - A group is first laid as if it had no limits. If that's blocked, its reason is `no_room` or
   `not_connected`, even if a limit could never be met. If no wire is too long, that's its layout.
-- Otherwise it's laid again along its trunk, and a wire that would be too long takes its own
-  shortest path, in the room that the group's earlier wires leave. That path may use a channel that
-  the rest of the group avoids, and later wires follow it. This layout is used if it forms no loop,
-  and falls into no more parts than the first one did.
+- Otherwise it's laid again along its trunk, avoiding the same channels, and a wire that would be
+  too long takes its own shortest path, in the room that the group's earlier wires leave. That path
+  may use a channel that the rest of the group avoids, and later wires follow it. This layout is
+  used if it forms no loop, and falls into no more parts than the first one did.
 - Failing that, all the group's wires try their own shortest paths, as when the trunk is blocked. If
   those aren't used either, or one is too long, the reason is `too_long`.
 - With `too_long`, `blocked_by` is about the group's first wire that's still too long, and just one

@@ -257,10 +257,10 @@ fn Revision.staying(self) -> Laid {
 }
 
 fn Revision.within_limits(self, laid: Laid, group: Size) -> Laid? {
-  first = try @with_other_wires(laid, group, [], may_leave: false)
+  (first, avoided) = try @with_other_wires(laid, group, [], may_leave: false)
   if @is_short(first) { return first }
 
-  second = try @with_other_wires(laid, group, [], may_leave: true)
+  (second, _) = try @with_other_wires(laid, group, avoided, may_leave: true)
   bundle = @bundle(second, group)
   is_whole = not @has_loop(bundle) and @part_count(bundle) <= @part_count(@bundle(first, group))
   if is_whole and @is_short(second) { second } else { none }
@@ -280,13 +280,14 @@ fn Revision.lay(self, edit laid: Laid, wire: Wire, path: Pegs) {
   }
 }
 
+// Returns the board with the group whole, and the channels that it avoided.
 fn Revision.with_other_wires(
   self,
   laid: Laid,
   group: Size,
   avoided: [Size],
   may_leave: Bool,
-) -> Laid? {
+) -> (Laid, List<Size>)? {
   var tried = laid
   for i, path in laid {
     if @list.wires[i].group == group { @lay(edit tried, @list.wires[i], path) }
@@ -323,7 +324,7 @@ fn Revision.with_other_wires(
     )
   }
 
-  if @overfilled(tried).is_empty() { return tried }
+  if @overfilled(tried).is_empty() { return (tried, copy avoided) }
   avoidable = @overfilled(tried).filter(channel => not old_bundle.has(channel))
   if avoidable.is_empty() { return none }
   @with_other_wires(laid, group, avoided + avoidable, may_leave)

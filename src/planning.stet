@@ -63,8 +63,9 @@ pub fn plan_group(board: Board, group: Group, rooms: [Area]) -> Attempt {
   overlong = first.find_too_long(board, group) else return attempt
 
   // The group is laid again in the same two ways, but a leg may now leave it to be short enough.
+  // The trunk stays out of the same channels, so that it doesn't move.
   if group.legs.size > 1 {
-    on_trunk = fit_legs(board, group, rooms, :bundle, heeds_limits: true)
+    on_trunk = fit_legs(board, group, rooms, :bundle, heeds_limits: true, avoided: first.too_tight)
     if on_trunk is :fits(plan) and plan.can_replace(first, board, group) { return on_trunk }
 
     direct = fit_legs(board, group, rooms, :shortest_path, heeds_limits: true)
@@ -160,7 +161,15 @@ pub fn plan_around(board: Board, group: Group, rooms: [Area], fixed: FixedRoutes
   :fits(first) = fit_legs(board, group, rooms, :bundle, fixed) else return none
   if first.find_too_long(board, group) is none { return first }
 
-  :fits(plan) = fit_legs(board, group, rooms, :bundle, fixed, heeds_limits: true) else return none
+  :fits(plan) = fit_legs(
+    board,
+    group,
+    rooms,
+    :bundle,
+    fixed,
+    heeds_limits: true,
+    avoided: first.too_tight,
+  ) else return none
   if plan.can_replace(first, board, group) { plan } else { none }
 }
 
@@ -184,6 +193,7 @@ fn fit_legs(
   preference: Preference,
   fixed: FixedRoutes = Map(),
   heeds_limits: Bool = false,
+  avoided: Loads = Map(),
 ) -> Attempt {
   proved require all_connect(fixed, board, group.legs)
   claim result.is_sound(board, group)
@@ -194,7 +204,7 @@ fn fit_legs(
 
   // What a channel must hold isn't known until every leg has its route. If that turns out to be too
   // much, the whole group goes around it, since taking some legs out would split the bundle.
-  var too_tight: Loads = Map()
+  var too_tight = copy avoided
   loop {
     attempt = lay_legs(board, group, rooms, too_tight, preference, fixed, heeds_limits)
     :fits(plan) = attempt else return attempt

@@ -372,6 +372,12 @@ test "a wire that would be too long may use a channel that the rest of its group
     == :blocked(:too_long, [Blocker { channel: 0, needed: 5 }])
 }
 
+test "a trunk that has moved stays there when a wire leaves it" {
+  board = board_of(["a1 e1 4", "e1 i1 9", "a1 e0 9", "e0 i1 9", "a1 g4 9", "g4 i1 9"])
+  expect routes(board, ["w,a1,i1,3,g,", "x,a1,g4,2,g,"]) == ["a1 e0 i1", "a1 e0 i1 g4"]
+  expect routes(board, ["w,a1,i1,3,g,", "x,a1,g4,2,g,70"]) == ["a1 e0 i1", "a1 g4"]
+}
+
 test "later wires follow it there, while they fit" {
   board = board_of(["a0 e0 4", "e0 i0 9", "a0 e3 9", "e3 i0 9", "e3 e1 9", "e1 e0 9", "e0 f1 9"])
   expect routes(board, ["w,a0,i0,3,g,", "x,a0,e0,2,g,40", "y,a0,f1,2,g,"])
