@@ -3,6 +3,7 @@
 # the report with none of the program's code. $PROGRAM is the built program.
 import collections
 import json
+import math
 import os
 import random
 import subprocess
@@ -34,6 +35,8 @@ while len(wires) < WIRES:
         to = near(end) if fans_out else end
         wires.append((f"w{len(wires)}", name(start), name(to), rng.choice(list(GAUGES)), group))
 
+limits = {}  # In millimetres, by the wire's name.
+
 with open("board.json", "w") as file:
     json.dump({
         "gauges": GAUGES,
@@ -59,7 +62,8 @@ def is_joined(start, end, closed):
 
 def route(*options):
     with open("wires.csv", "w") as file:
-        file.write("wire,from,to,gauge,group\n" + "".join(",".join(wire) + "\n" for wire in wires))
+        file.write("wire,from,to,gauge,group,max_length\n")
+        file.writelines(f"{','.join(wire)},{limits.get(wire[0], '')}\n" for wire in wires)
     run = subprocess.run([os.environ["PROGRAM"], "board.json", "wires.csv", *options],
                          capture_output=True, timeout=120, env={**os.environ, "STET_CORES": "4"})
     assert run.returncode == 1, run.stderr
@@ -68,15 +72,20 @@ def route(*options):
     totals = {frozenset(channel): 0 for channel in channels}
 
     assert [entry["wire"] for entry in report["wires"]] == [wire[0] for wire in wires]
-    for entry, (_, start, end, gauge, group) in zip(report["wires"], wires):
+    for entry, (wire, start, end, gauge, group) in zip(report["wires"], wires):
         if entry["status"] == "routed":
             assert (entry["pegs"][0], entry["pegs"][-1]) == (start, end), entry
+            assert (len(entry["pegs"]) - 1) * 25 <= limits.get(wire, math.inf), entry
             for step in zip(entry["pegs"], entry["pegs"][1:]):
                 totals[frozenset(step)] += GAUGES[gauge]
         else:
             wall = {frozenset((b["from"], b["to"])): b for b in entry["blocked_by"]}
             assert all(b["needed"] > b["room"] == CAPACITY - fills[c] for c, b in wall.items()), entry
-            assert any(not is_joined(w[1], w[2], wall) for w in wires if w[4] == group), entry
+            mates = [mate for mate in wires if mate[4] == group]
+            if entry["reason"] == "too_long":
+                assert any(mate[0] in limits for mate in mates), entry
+            else:
+                assert any(not is_joined(mate[1], mate[2], wall) for mate in mates), entry
 
     assert fills == totals and max(fills.values()) <= CAPACITY
     return report
@@ -133,3 +142,17 @@ unsettled = {wire[0] for wire in wires if wire[4] in {row[4] for row in grown}}
 changes = revise(added)["changes"]
 assert {entry["wire"] for entry in changes if entry["change"] in ("moved", "lost")} <= unsettled
 assert {"added", "removed"} <= {entry["change"] for entry in changes}
+
+
+def shortest_length(start, end):
+    return 25 * sum(abs(int(a) - int(b)) for a, b in zip(start.split("."), end.split(".")))
+
+
+# When half the wires get tight limits, none passes its own, on an old route or a new one.
+limits = {wire: shortest_length(start, end) + rng.choice([0, 50, 100])
+          for wire, start, end, _, _ in wires[::2]}
+assert "moved" in {entry["change"] for entry in revise(added)["changes"]}
+limited = route("--rounds", "5")
+assert any(entry.get("reason") == "too_long" for entry in limited["wires"])
+assert len(limits.keys() & routes_in(limited).keys()) > len(limits) // 2
+assert routes_in(limited).items() <= routes_in(revise(limited)).items()
