@@ -24,8 +24,17 @@ pub spec fn Plan.has_whole_loads(self, legs: [Leg]) -> Bool {
   }
 }
 
-pub spec fn Plan.is_sound(self, board: Board, group: Group) -> Bool {
+pub spec fn Plan.is_whole(self, board: Board, group: Group) -> Bool {
   @connects(board, group.legs) and @has_whole_loads(group.legs)
+}
+
+pub spec fn Plan.is_within_limits(self, board: Board, legs: [Leg]) -> Bool {
+  @routes.size == legs.size
+    and every position, leg in legs { @routes[position].is_within(board, leg.limit) }
+}
+
+pub spec fn Plan.is_sound(self, board: Board, group: Group) -> Bool {
+  @is_whole(board, group) and @is_within_limits(board, group.legs)
 }
 
 spec fn area_in(channel: Size, legs: [Leg], routes: [Route]) -> Int {
@@ -41,7 +50,7 @@ pub data Blocker { channel: Size, needed: Area }
 pub type Reason = no_room | not_connected | too_long
 pub type Attempt = fits(Plan) | blocked(Reason, List<Blocker>)
 
-// Whether a plan, if there is one, routes and loads all of the group's legs.
+// Whether a plan, if there is one, routes and loads all of the group's legs, within their limits.
 pub spec fn Attempt.is_sound(self, board: Board, group: Group) -> Bool {
   if self is :fits(plan) { plan.is_sound(board, group) }
 }
@@ -52,6 +61,13 @@ pub fn plan_group(board: Board, group: Group, rooms: [Area]) -> Attempt {
   // A plan never asks a channel for more room than it has.
   claim if result is :fits(plan) {
     every channel, area in plan.loads { area <= rooms[channel] }
+  }
+
+  // Limits change nothing for a group whose first layout is blocked, or is within them.
+  claim if group.legs.all(leg => board.are_connected(leg.from, leg.to)) {
+    first_try = first_layout(board, group, rooms)
+    (first_try is :fits(plan) and not plan.is_within_limits(board, group.legs))
+      or identical(result, first_try)
   }
 
   if not group.legs.all(leg => board.are_connected(leg.from, leg.to)) {
@@ -86,6 +102,11 @@ pub fn plan_group(board: Board, group: Group, rooms: [Area]) -> Attempt {
 
 // Plans a group as if its wires had no limits.
 fn first_layout(board: Board, group: Group, rooms: [Area]) -> Attempt {
+  claim if result is :fits(plan) { plan.is_whole(board, group) }
+  claim if result is :fits(plan) {
+    every channel, area in plan.loads { area <= rooms[channel] }
+  }
+
   // Following the bundle can crowd wires into a branch that they'd do without. But wires that go
   // their own ways only travel together if those ways happen to form a bundle.
   attempt = fit_legs(board, group, rooms, :bundle)
@@ -96,6 +117,10 @@ fn first_layout(board: Board, group: Group, rooms: [Area]) -> Attempt {
 
 // Returns the position of the first leg whose route is longer than its limit.
 fn Plan.find_too_long(self, board: Board, group: Group) -> Size? {
+  claim if @routes.size == group.legs.size {
+    (result is none) == @is_within_limits(board, group.legs)
+  }
+
   for position, leg in group.legs {
     if @routes[position].is_too_long(board, leg.limit) { return position }
   }
@@ -196,7 +221,7 @@ fn fit_legs(
   avoided: Loads = Map(),
 ) -> Attempt {
   proved require all_connect(fixed, board, group.legs)
-  claim result.is_sound(board, group)
+  claim if result is :fits(plan) { plan.is_whole(board, group) }
   claim if result is :fits(plan) { plan.keeps(fixed) }
   claim if result is :fits(plan) {
     every channel, area in plan.loads { area <= rooms[channel] }
@@ -233,7 +258,7 @@ fn lay_legs(
   heeds_limits: Bool,
 ) -> Attempt {
   proved require all_connect(fixed, board, group.legs)
-  claim result.is_sound(board, group)
+  claim if result is :fits(plan) { plan.is_whole(board, group) }
   claim if result is :fits(plan) { plan.keeps(fixed) }
 
   fixed_channels = fixed.values().flat_map(route => route.channels)

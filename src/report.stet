@@ -45,6 +45,15 @@ pub fn Report.of(board: Board, list: WireList, layout: Layout, earlier: Earlier?
     }
   }
 
+  // No wire is reported on a route that's longer than its own limit.
+  claim every i, wire in list.wires {
+    if result.wires[i] is :routed(routed) {
+      layout.attempts[wire.group] is :fits(plan)
+        and plan.routes[wire.leg].runs_by(board, routed.pegs)
+        and plan.routes[wire.leg].is_within(board, wire.limit)
+    }
+  }
+
   // A group's wires that have the same ends take the same path, whichever way round they're listed.
   claim every i, a in list.wires {
     every j, b in list.wires {

@@ -24,7 +24,17 @@ pub fn Route.length(self, board: Board) -> Int {
   @channels.sum(channel => Int(board.channels[channel].length))
 }
 
+// Whether the route's channels add up to no more than the limit, if there is one.
+pub spec fn Route.is_within(self, board: Board, limit: Limit?) -> Bool {
+  if limit is some(longest) {
+    (every channel in @channels { channel < board.channels.size })
+      and @channels.sum(channel => Int(board.channels[channel].length)) <= longest
+  }
+}
+
 pub fn Route.is_too_long(self, board: Board, limit: Limit?) -> Bool {
+  claim result == not @is_within(board, limit)
+
   limit is some(longest) and @length(board) > longest
 }
 

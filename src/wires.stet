@@ -29,6 +29,13 @@ pub type WireList { pub readonly wires: List<Wire> = [], pub readonly groups: Li
   // Each wire belongs to a leg that has its ends.
   claim every wire in @wires { has_leg_for(@groups, wire) }
 
+  // A leg's limit is no more than that of any of its wires.
+  claim every wire in @wires {
+    if wire.limit is some(own) {
+      @groups[wire.group].legs[wire.leg].limit is some(least) and least <= own
+    }
+  }
+
   // A group's wires that have the same ends share one leg.
   claim every group in @groups {
     every j, leg in group.legs {
@@ -79,7 +86,7 @@ fn Row.trimmed(self) -> Row {
 }
 
 fn WireList.of_rows(rows: [Row], board: Board) -> WireList {
-  // Each row becomes one wire, with the pegs and the gauge that it names.
+  // Each row becomes one wire, with the pegs, the gauge and the limit that it names.
   claim if succeeds { are_read_as(rows, result.wires, board) }
 
   // Two wires share a group exactly when their rows name the same one.
@@ -129,6 +136,8 @@ spec fn are_read_as(rows: [Row], wires: [Wire], board: Board) -> Bool {
       and board.is_named(wires[i].from, row.from)
       and board.is_named(wires[i].to, row.to)
       and board.gauges.get(row.gauge) == wires[i].area
+      and (wires[i].limit is none) == row.max_length.is_empty()
+      and wires[i].limit == parse_limit(row.max_length)
   }
 }
 
