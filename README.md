@@ -22,7 +22,7 @@ overfilling any channel.
 A wire that was given up has `"status":"unrouted"` and a `reason`, which is the same for its whole
 group. `not_connected` means that no channels join the ends of one of the group's wires. With
 `no_room`, `blocked_by` lists the channels in the way, each with the room that was `needed` and the
-`room` left.
+`room` left. `too_long` is described under [Limiting a wire's length](#limiting-a-wires-length).
 
 The exit code is 0 if every wire was routed, 1 if some weren't, 2 for a mistake in the input, and 3
 if the report couldn't be written. If it's piped to a program that stops reading, it's 141.
@@ -32,7 +32,7 @@ if the report couldn't be written. If it's piped to a program that stops reading
   cross-section, the pegs with their positions in millimetres, and the channels between them with
   their capacities. Cross-sections and capacities are whole numbers, in units of 0.01 mm².
 - **The wire list** is CSV, like [example/wires.csv](example/wires.csv). A wire with a blank group
-  travels alone.
+  travels alone. The list may also have a column `max_length`.
 
 ## How it routes
 Each task takes a group, finds a shortest path over the channels that have room, and claims the whole
@@ -54,6 +54,34 @@ all the way, give them the same end pegs and the same group.
 
 On four cores, 900 wires on a crowded board of 1,500 pegs take under two seconds. Groups whose ends
 are scattered all over a crowded board are much slower: 900 such wires on 6,000 pegs take a minute.
+
+## Limiting a wire's length
+The column `max_length` gives the longest that a wire's route may be, in millimetres. It's from 0 to
+1000000, in digits, with at most two more after a point. A blank cell means no limit, and anything
+else is a mistake in the input. A route's length is the sum of its channels' lengths, each rounded
+down to 0.01 mm, and exactly the limit is fine.
+
+In [example/limited.csv](example/limited.csv), `power` is too thick for the direct channel, and the
+way around is 101.6 mm long.
+
+    tmp/main example/board.json example/limited.csv
+
+```json
+{"status":"unrouted","wire":"power","reason":"too_long","blocked_by":[{"from":"A1","to":"B1","needed":400,"room":300}]}
+```
+
+A wire that would be too long if it followed its group tries its own shortest path that has room. If
+it still can't be laid within its limit, it's blocked like any other, and others are ripped up for
+it.
+
+`too_long` means that it was given up although a longer way had room. `blocked_by` then lists, in
+the board's order, the channels that lacked room for it on its shortest path over the whole board.
+That's empty if the path is itself too long. If no way had room, the reason is `no_room`, whatever
+the limit.
+
+The rest of its group is given up with it, with the same reason and channels. A group never makes a
+loop or breaks apart to keep within a limit, so `blocked_by` can also be empty when that's the only
+way. Giving the wire a group of its own then frees it.
 
 ## Revising a harness
 `--keep OLD.json` keeps the routes of an earlier report, so that few wires have to be pulled and
@@ -91,12 +119,13 @@ around.
 the same. Any report can be kept in turn, but write the new one to another file, since `>` empties a
 file before it's read.
 
-Wires are matched by name, and gauges, groups and capacities are today's. An old route *stands* if
-it joins the wire's present ends along the board's channels, and passes no peg twice.
+Wires are matched by name, and gauges, groups, limits and capacities are today's. An old route
+*stands* if it joins the wire's present ends along the board's channels, passes no peg twice, and is
+within the wire's limit.
 
 1. In the list's order, each group's standing routes are set down, if they form no loop and fit.
-2. Those groups then get their other wires, which follow the old routes. If they don't fit, the
-   whole group is taken up.
+2. Those groups then get their other wires, which follow the old routes unless that's too long. If
+   they don't fit within their limits, the whole group is taken up.
 3. The groups that are now on the board *stay*, and are never ripped up. The rest are routed in the
    room that's left.
 
@@ -111,11 +140,16 @@ old report that isn't of that form, or names a wire twice, is a mistake in the i
   with the capacity that the board gives it, and that never changes.
 - Adding to one channel succeeds exactly when the new sum fits, and a refusal changes nothing.
   Freeing a group from a channel gives back just its own share.
-- Each row of the list becomes one wire, with the pegs and the gauge that it names. Two wires are in
-  one group exactly when their rows name the same one.
+- Each row of the list becomes one wire, with the pegs, the gauge and the limit that it names. Two
+  wires are in one group exactly when their rows name the same one.
 - The report has one entry for each wire, in order, and a group's wires are all routed or all
   unrouted.
 - A routed wire runs along the board's channels from its first end peg to its second.
+- No wire is reported on a route that's longer than its limit, with any number of tasks or rounds,
+  and whatever the old report holds. Reading a limit's digits, and measuring a channel, are only
+  tested.
+- The planner keeps a group's first layout if that's within its limits, and its reason if that's
+  blocked. That the first layout takes no notice of limits is only tested.
 - A group's wires that have the same ends take the same path, whichever way round they're listed.
 - A group's plan asks each channel for exactly the sum of its wires that run there, and for no more
   room than the channel said it had.
@@ -129,7 +163,7 @@ old report that isn't of that form, or names a wire twice, is a mistake in the i
 - If groups are chosen to make way for a blocked one, the planner finds it a way with just those
   lifted. Another blocked group may still take that room first.
 - An old route stands exactly when it joins the wire's present ends, either way round, along the
-  board's channels, and passes no peg twice.
+  board's channels, passes no peg twice, and is within the wire's limit.
 - A group that stays is never ripped up, and each of its wires whose old route stands is reported on
   that route, with any number of tasks or rounds. Which groups stay is only tested.
 - `changes` names exactly the wires whose routes differ between the two reports, each with the right
@@ -147,7 +181,7 @@ could be routed is.
   route claimed.
 - The groups that stay all fit on the board together.
 - The audit finds that each channel's fill is the sum of its wires and is within its capacity, and
-  that a group's wires never part and meet again. It also follows each route again.
+  that a group's wires never part and meet again. It also follows and measures each route again.
 
 **Only tested:**
 - No reader sees half a route, and no other task takes a channel's room while a route is being
@@ -156,8 +190,10 @@ could be routed is.
 - Paths are shortest, the blocking channels are really in the way, and the reason for giving up is
   the right one.
 - If a group's trunk doesn't fit, and its wires' shortest paths have room, it takes those just when
-  they form no loop and hang together, even by a single peg. Where a wire has several equally short
-  paths, only one of them is tried.
+  they're within their limits, form no loop and hang together, even by a single peg. Where a wire
+  has several equally short paths, only one of them is tried.
+- A wire that's alone in the list is routed whenever some path with room is within its limit.
+- When a wire that would be too long leaves its trunk, and which channels `too_long` names.
 - Measuring a detour, and choosing which of the ranked groups to rip up.
 - The round limit, when the rounds end early, and which round is reported.
 - With one task and enough rounds, each group whose wires have the same ends has a turn on the

@@ -35,6 +35,10 @@ expect_text out '{"wire":"power","change":"removed"}'
 expect_exit 1 "$PROGRAM" "$example/board.json" more.csv
 expect_text err '3 routed, 1 unrouted'
 
+expect_exit 1 "$PROGRAM" "$example/board.json" "$example/limited.csv"
+expect_text out '"reason":"too_long","blocked_by":[{"from":"A1","to":"B1","needed":400,"room":300}]'
+expect_text err '2 routed, 1 unrouted'
+
 expect_exit 2 "$PROGRAM" missing more.csv
 expect_text err 'no such file or folder'
 
