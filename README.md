@@ -135,46 +135,57 @@ its `pegs` there: it needn't be shortest. Only each wire's `status`, `wire` and 
 old report that isn't of that form, or names a wire twice, is a mistake in the input.
 
 ## What's proved, checked and tested
-**Proved,** for any run that doesn't crash:
-- What's claimed in a channel never adds up to more than its capacity. A channel starts out empty,
-  with the capacity that the board gives it, and that never changes.
-- Adding to one channel succeeds exactly when the new sum fits, and a refusal changes nothing.
-  Freeing a group from a channel gives back just its own share.
+**Proved,** for any run that doesn't crash.
+
+The list and the report:
 - Each row of the list becomes one wire, with the pegs, the gauge and the limit that it names. Two
   wires are in one group exactly when their rows name the same one.
 - The report has one entry for each wire, in order, and a group's wires are all routed or all
   unrouted.
 - A routed wire runs along the board's channels from its first end peg to its second.
-- No wire is reported on a route that's longer than its limit, with any number of tasks or rounds,
-  and whatever the old report holds. Reading a limit's digits, and measuring a channel, are only
-  tested.
-- The planner keeps a group's first layout if that's within its limits, and its reason if that's
-  blocked. That the first layout takes no notice of limits is only tested.
 - A group's wires that have the same ends take the same path, whichever way round they're listed.
-- A group's plan asks each channel for exactly the sum of its wires that run there, and for no more
-  room than the channel said it had.
-- A task adds its group to every channel of the plan, once each, or to none, and to none only if one
-  of them said that it's too full. A task that routes a group has claimed just that plan, and one
-  whose group is blocked has claimed nothing.
-- A group that's ripped up is freed from every channel of its plan, before any is routed again.
-  Nothing else adds to a channel or frees one, except to set down a group that stays, with just its
-  own plan.
+- No wire is reported on a route that's longer than the limit that was read for it, with any number
+  of tasks or rounds, and whatever the old report holds.
+- A group is first laid without its limits. If that's within them, it's the layout that's used. If
+  it's blocked, that's the reason that's given. That limits don't sway this first try is only tested.
+- No report is written unless it has passed the audit below.
+
+Room in the channels:
+- What's claimed in a channel never adds up to more than its capacity. A channel starts out empty,
+  with the capacity that the board gives it, and that never changes.
+- Adding to one channel succeeds exactly when the new sum fits, and a refusal changes nothing.
+  Freeing a group from a channel gives back just its own share.
+- A group asks each channel for exactly the sum of its wires that run there, and for no more room
+  than the channel said it had.
+- A group claims all the channels of its routes, once each, or none. It's refused only if one of them
+  said that it's too full. A routed group has claimed nothing else, and a blocked one nothing at all.
+- A channel's fill changes only when a group is routed, is set down on its old routes, or is ripped
+  up.
+
+Ripping up:
 - Groups are ranked for ripping up by their longest detour, and then by their place in the list.
-- If groups are chosen to make way for a blocked one, the planner finds it a way with just those
-  lifted. Another blocked group may still take that room first.
+- The groups that are chosen to make way for a blocked one free enough room for it. Another blocked
+  group may still take that room first.
+- A group that's ripped up is freed from all its channels before any group is routed again.
+
+With `--keep`:
 - An old route stands exactly when it joins the wire's present ends, either way round, along the
   board's channels, passes no peg twice, and is within the wire's limit.
 - A group that stays is never ripped up, and each of its wires whose old route stands is reported on
   that route, with any number of tasks or rounds. Which groups stay is only tested.
 - `changes` names exactly the wires whose routes differ between the two reports, each with the right
   kind of change.
-- No report is written unless it has passed the audit below.
 
-The proofs start from the board, the rows and any old report as they were read, and end at the
-report before it's turned into JSON. Those about claiming and freeing follow one task's calls, and
-say nothing of what other tasks see or do between them. Those about `--keep` cover each step, and
-that the command passes one step's answer to the next is only tested. None says that a wire which
-could be routed is.
+**Where the proofs stop:**
+- They start once the files have been read, and end before the report is turned into JSON. Finding
+  the list's columns, reading a limit's digits and measuring a channel are only tested. **If the
+  heading `max_length` is misspelled, has a capital, or has a no-break space beside it, no limits are
+  read.** There's no warning, and the audit doesn't notice.
+- Those about claiming and freeing follow one task, and say nothing of what other tasks see or do
+  meanwhile.
+- Those about `--keep` cover each step. That the command passes one step's answer to the next is only
+  tested.
+- None says that a wire which could be routed is.
 
 **Checked on every run** (a failure is a crash, with exit code 101, and no report is written):
 - Once a task has begun to add a group, every channel accepts it, so a run never goes on with half a
