@@ -464,6 +464,56 @@ test "a limit that can't be read names its wire, and exits with 2" with scenario
   })
 }
 
+// The board in example/.
+fn example_board() -> Text {
+  placed_board_file(
+    ["A1 0 0", "B1 50.8 0", "A2 0 25.4", "B2 50.8 25.4"],
+    ["A1 B1 300", "A1 A2 500", "A2 B2 500", "B1 B2 500"],
+    [150, 400],
+  )
+}
+
+// Runs the tool with one task, on a list that's written out whole.
+fn expect_on_example(list: Text, outcomes: [Text], fills: [Int]) {
+  with_texts((example_board(), list), () => {
+    _ = expect_outcomes(run_command("board wires --tasks 1"), outcomes, fills)
+  })
+}
+
+fn expect_refusal(list: Text, message: Str) {
+  with_texts((example_board(), list), () => {
+    expect run_command("board wires")
+      == CommandResult { exit_code: 2, stderr: "formboard: \"wires\": {message}\n" }
+  })
+}
+
+test "a limit holds although its heading has a no-break space beside it" with scenarios {
+  expect_on_example(
+    "wire,from,to,gauge,group,max_length\u{a0}\npower,A1,B1,400,,100\n",
+    ["too_long: A1-B1 needs 400 of 300"],
+    [0, 0, 0, 0],
+  )
+}
+
+test "a heading that's nearly max_length is quoted, and the list is refused" with scenarios {
+  heading = each("Max_Length", "max_length (mm)", "Maximum Length")
+  expect_refusal(
+    "wire,from,to,gauge,group,{heading}\npower,A1,B1,400,,100\n",
+    "the heading \"{heading}\" has to be max_length if its column holds limits",
+  )
+}
+
+test "beside max_length, a heading that's nearly the same is an extra column" with scenarios {
+  expect_on_example(
+    "wire,from,to,gauge,group\u{200b},max_length\u{a0},Max length (in),note\n"
+      + "power,A1,B1,400,,100,3.9,\"red, thick,\ncrimped, sealed\"\n"
+      + "horn,A1,B1,150,,,,\"a, b, c, d, e\"\n"
+      + "lamp,A1,B1,150,,,,\n",
+    ["too_long: A1-B1 needs 400 of 0", "A1 B1", "A1 B1"],
+    [300, 0, 0, 0],
+  )
+}
+
 test "a reader that goes away ends the tool with 141" with scenarios {
   with_files(["a0 b0 5"], [], () => {
     process = start_command("board wires")
