@@ -123,3 +123,107 @@ test "a leg has the least limit of its own wires" {
   expect list.groups[0].legs.map(leg => leg.limit) == [2000, none]
   expect list.wires.map(wire => wire.limit) == [none, 3000, 2000, 4000, none, none]
 }
+
+// The first and last code point of each run in Unicode's White_Space.
+const space_runs: List<(u32, u32)> = [
+  (0x20, 0x20),
+  (0xa0, 0xa0),
+  (0x9, 0xd),
+  (0x85, 0x85),
+  (0x1680, 0x1680),
+  (0x2000, 0x200a),
+  (0x2028, 0x2029),
+  (0x202f, 0x202f),
+  (0x205f, 0x205f),
+  (0x3000, 0x3000),
+]
+
+// The same for Default_Ignorable_Code_Point.
+const invisible_runs: List<(u32, u32)> = [
+  (0x200b, 0x200f),
+  (0xfeff, 0xfeff),
+  (0xad, 0xad),
+  (0x34f, 0x34f),
+  (0x61c, 0x61c),
+  (0x115f, 0x1160),
+  (0x17b4, 0x17b5),
+  (0x180b, 0x180f),
+  (0x202a, 0x202e),
+  (0x2060, 0x206f),
+  (0x3164, 0x3164),
+  (0xfe00, 0xfe0f),
+  (0xffa0, 0xffa0),
+  (0xfff0, 0xfff8),
+  (0x1bca0, 0x1bca3),
+  (0x1d173, 0x1d17a),
+  (0xe0000, 0xe0fff),
+]
+
+data Pick { run: u8, offset: u16 }
+
+fn Pick.among(self, runs: [(u32, u32)]) -> Char {
+  (first, last) = runs[Int(@run) % runs.size]
+  Char.of(first + u32(@offset) % (last - first + 1)) else panic("a run has only characters")
+}
+
+type Picks = List<Pick> where it.size <= 3
+
+// Spaces and invisible characters to put around a cell, inside its quotes and outside them.
+data Padding { inside: (Picks, Picks), outside: (Picks, Picks), is_quoted: Bool }
+
+fn unseen(picks: Picks) -> Text {
+  picks.map(pick => "{pick.among(space_runs + invisible_runs)}").join("")
+}
+
+// Outside quotes, a line break would end the row.
+fn unseen_in_line(picks: Picks) -> Text { unseen(picks).replace("\n", "").replace("\r", "") }
+
+fn Padding.around(self, cell: Str) -> Text {
+  inner = if @is_quoted { "\"{unseen(@inside.0)}{cell}{unseen(@inside.1)}\"" } else { Text(cell) }
+  unseen_in_line(@outside.0) + inner + unseen_in_line(@outside.1)
+}
+
+test "spaces and invisible characters around the headings change nothing" (
+  paddings: [Padding; 10],
+) {
+  headings = "wire,from,to,gauge,group,max_length,note,{each("size", "note")},,".split(',').list()
+  padded = List.filled_by(10, i => paddings[i].around(headings[i])).join(",")
+  rows = "\nw,a0,b0,1,g,12.5,,,,\n,,,,,,,,,\nx,a0,c0,2,g,,red,7,,\n"
+  expect parse(padded + rows) == parse(limits_header + "w,a0,b0,1,g,12.5\nx,a0,c0,2,g,\n")
+  expect complaint("{padded}{rows},a0,b0,1,,,,,,\n").contains("line {padded.count("\n") + 5}")
+}
+
+test "neither of two columns with one heading is chosen over the other" (padding: Padding) {
+  heading = each("group", "max_length")
+  expect complaint("wire,from,to,gauge,group,max_length,{padding.around(heading)}\n")
+    .contains("two columns have the same name")
+}
+
+type Filler = Int where 0 <= it < 7
+const fillers: List<Text> = ["", "_", " ", "imum ", "gth", " (mm)", "\u{200b}."]
+
+test "a column that looks as if it holds limits is read or refused, and any other is ignored" (
+  capitals: [Bool; 6],
+  around: [Filler; 3],
+  is_turned: Bool,
+  padding: Padding,
+) {
+  letters = List.filled_by(6, i => {
+    letter = "maxlen"[i..i + 1]
+    if capitals[i] { letter.upper_ascii() } else { Text(letter) }
+  })
+
+  words = [letters[..3].join(""), letters[3..].join("")]
+  (first, second) = if is_turned { (words[1], words[0]) } else { (words[0], words[1]) }
+  start = fillers[around[0]] + first + fillers[around[1]]
+  heading = start + second + fillers[around[2]]
+  list_with = "wire,from,to,gauge,group,HEADING\nw,a0,b0,1,,7\n"
+  text = list_with.replace("HEADING", padding.around(heading))
+  if heading.trim() == "max_length" {
+    expect parse(text).wires[0].limit == 700
+  } else {
+    expect complaint(text).contains(heading.trim().trim_prefix("\u{200b}"))
+  }
+
+  expect parse(list_with.replace("HEADING", padding.around(start))).wires[0].limit is none
+}
