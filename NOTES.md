@@ -25,6 +25,7 @@
 11. No wire is reported on a route that's longer than its limit, with any number of tasks or rounds,
     and whatever the old report holds.
 12. A wire that's alone in the list is routed whenever some path with room is within its limit.
+13. Spaces and invisible characters around a heading never change the report.
 
 ## Other rules
 - The board file lists each gauge's cross-section, and the unit of cross-section is 0.01 mm².
@@ -38,6 +39,8 @@
   be 0.
 - Names are case-sensitive. Spaces of any kind around the list's cells are dropped, so it can't
   name a peg or a gauge that begins or ends with one. Extra columns and JSON fields are ignored.
+- Two columns may have the same heading if it's an extra one. Otherwise the list is refused.
+- Spaces and invisible characters outside a cell's quotes are dropped.
 - A wire whose two ends are the same peg is routed as just that peg, and takes no room.
 - A group whose wires have different ends is a branching bundle with no loop. Each wire follows the
   channels that its group already uses wherever that saves opening new ones, so it may take more

@@ -32,7 +32,9 @@ if the report couldn't be written. If it's piped to a program that stops reading
   cross-section, the pegs with their positions in millimetres, and the channels between them with
   their capacities. Cross-sections and capacities are whole numbers, in units of 0.01 mm².
 - **The wire list** is CSV, like [example/wires.csv](example/wires.csv). A wire with a blank group
-  travels alone. The list may also have a column `max_length`.
+  travels alone. The list may also have a column `max_length`, and other columns are ignored.
+  Spaces of any kind and invisible characters (Unicode's *default ignorable* ones) are dropped
+  around each heading.
 
 ## How it routes
 Each task takes a group, finds a shortest path over the channels that have room, and claims the whole
@@ -60,6 +62,11 @@ The column `max_length` gives the longest that a wire's route may be, in millime
 1000000, in digits, with at most two more after a point. A blank cell means no limit, and anything
 else is a mistake in the input. A route's length is the sum of its channels' lengths, each rounded
 down to 0.01 mm, and exactly the limit is fine.
+
+If there's no `max_length`, but a heading has both `max` and `len` in it, in any case, the list is
+refused. **Any other heading is taken for an extra column, and its limits aren't read,** with no
+warning. That goes for `limit`, `length`, `max (mm)` and `max_lnegth`, for one with an invisible
+character inside `max` or `len`, and for a second column of limits beside `max_length`.
 
 In [example/limited.csv](example/limited.csv), `power` is too thick for the direct channel, and the
 way around is 101.6 mm long.
@@ -178,9 +185,8 @@ With `--keep`:
 
 **Where the proofs stop:**
 - They start once the files have been read, and end before the report is turned into JSON. Finding
-  the list's columns, reading a limit's digits and measuring a channel are only tested. **If the
-  heading `max_length` is misspelled, has a capital, or has a no-break space beside it, no limits are
-  read.** There's no warning, and the audit doesn't notice.
+  the list's columns, reading a limit's digits and measuring a channel are only tested. The audit
+  doesn't notice a column of limits that was taken for an extra one.
 - Those about claiming and freeing follow one task, and say nothing of what other tasks see or do
   meanwhile.
 - Those about `--keep` cover each step. That the command passes one step's answer to the next is only

@@ -3,6 +3,7 @@ import csv
 import unicode
 import ./board { Board, InvalidInput, Name, WireArea }
 import ./fill { Area }
+import ./sheet
 
 // The longest that a route may be, in hundredths of a millimetre.
 pub type Limit = Int where 0 <= it <= 100_000_000
@@ -63,9 +64,9 @@ data Row { wire: Name, from: Text, to: Text, gauge: Text, group: Text, max_lengt
 Row is csv.Csv
 
 pub fn WireList.parse(text: Str, board: Board) -> WireList {
-  options = csv.Options { leniency: csv.Leniency { trim_around_quotes: true } }
+  tidied = sheet.tidy(text, csv.column_names<Row>())
   records = csv.RecordOptions { trim_cells: true, allow_missing: ["max_length"] }
-  rows = csv.decode_with<Row>(text, options, records: records) catch e {
+  rows = csv.decode_with<Row>(tidied, csv.Options {}, records: records) catch e {
     fail InvalidInput { message: "{e}" }
   }
 

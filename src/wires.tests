@@ -216,7 +216,7 @@ test "a column that looks as if it holds limits is read or refused, and any othe
   words = [letters[..3].join(""), letters[3..].join("")]
   (first, second) = if is_turned { (words[1], words[0]) } else { (words[0], words[1]) }
   start = fillers[around[0]] + first + fillers[around[1]]
-  heading = start + second + fillers[around[2]]
+  heading = each(start + second + fillers[around[2]], "max_length")
   list_with = "wire,from,to,gauge,group,HEADING\nw,a0,b0,1,,7\n"
   text = list_with.replace("HEADING", padding.around(heading))
   if heading.trim() == "max_length" {
