@@ -514,6 +514,14 @@ test "beside max_length, a heading that's nearly the same is an extra column" wi
   )
 }
 
+test "a list whose ditto marks would swallow a wire is refused" with scenarios {
+  expect_refusal(
+    "wire,from,to,gauge,group,note\na,A1,A2,150,,red\nb,A1,A2,150,,\"\nc,A1,B1,150,,\"\n",
+    "the row that begins on line 3 has a cell with a line break and four or more commas, so "
+      + "its quotes may have swallowed another row",
+  )
+}
+
 test "a reader that goes away ends the tool with 141" with scenarios {
   with_files(["a0 b0 5"], [], () => {
     process = start_command("board wires")
