@@ -227,3 +227,54 @@ test "a column that looks as if it holds limits is read or refused, and any othe
 
   expect parse(list_with.replace("HEADING", padding.around(start))).wires[0].limit is none
 }
+
+type Dittos = [Bool; 5]
+type Column = Int where 0 <= it < 7
+
+test "quotes that reach over any rows, in any column, never cost a wire" (
+  dittos: Dittos,
+  column: Column,
+  has_notes: Bool,
+) {
+  width = if has_notes { 7 } else { 5 }
+  var lines = List<Text>()
+  for i, is_ditto in dittos {
+    line = if i == 0 { "wire,from,to,gauge,group,note,more" } else { "w{i},a0,b0,1,g,red," }
+    var cells = line.split(',').list()
+    if is_ditto { cells[column % width] = "\"" }
+    lines.push(cells[..width].join(","))
+  }
+
+  text = "\n" + lines.join(each("\n", "\r\n"))
+  match dittos.find(true) {
+    some(first) => expect complaint(text).contains("line {first + 2}")
+    none => expect parse(text).wires.size == 4
+  }
+}
+
+type NotePart = word | comma | quote | lf | cr
+type Note = List<NotePart> where it.size <= 12
+type CommaCount = Int where 0 <= it <= 4
+
+table NotePart.written(self) -> Str {
+  :word  => "red"
+  :comma => ","
+  :quote => "\"\""
+  :lf    => "\n"
+  :cr    => "\r"
+}
+
+test "a note is refused just if it has a line break and four commas, and its row's line is given" (
+  note: Note,
+  more_commas: CommaCount,
+) {
+  cell = note.map(part => Text(part.written())).join("") + ",".repeat(more_commas)
+  text = "wire,from,to,gauge,group,first,second\n"
+    + "v,a0,b0,1,,\"a,b,\nc,d\",\"a,b,c,d,e\"\n\n"
+    + "w,a0,b0,1,,\"a\nb\",\"{cell}\"\n"
+  if (note.has(:lf) or note.has(:cr)) and note.count(part => part is :comma) + more_commas >= 4 {
+    expect complaint(text).contains("line 5")
+  } else {
+    expect parse(text).wires.size == 2
+  }
+}
