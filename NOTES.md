@@ -41,6 +41,8 @@
   name a peg or a gauge that begins or ends with one. Extra columns and JSON fields are ignored.
 - Two columns may have the same heading if it's an extra one. Otherwise the list is refused.
 - Spaces and invisible characters outside a cell's quotes are dropped.
+- The rule against a line break and four commas in one cell goes by all that's inside its quotes, in
+  the headings too. So a CR or an LF counts even at either end, where it would have been dropped.
 - A wire whose two ends are the same peg is routed as just that peg, and takes no room.
 - A group whose wires have different ends is a branching bundle with no loop. Each wire follows the
   channels that its group already uses wherever that saves opening new ones, so it may take more

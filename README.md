@@ -36,6 +36,12 @@ if the report couldn't be written. If it's piped to a program that stops reading
   Spaces of any kind and invisible characters (Unicode's *default ignorable* ones) are dropped
   around each heading.
 
+Two ditto marks (`"`) quote all that's between them, which can swallow a row. So a list is refused if
+any cell holds both a line break and four or more commas, even if that's a real note. Other notes of
+several lines are fine. **A wire can still vanish** if its row also lacks some cells, so that fewer
+than four commas lie between the marks. And no mark ever repeats the cell above: `""` is a blank, so
+it means no group or no limit, and `”` or `〃` is a group's name like any other.
+
 ## How it routes
 Each task takes a group, finds a shortest path over the channels that have room, and claims the whole
 path in one step. A group's wires that have the same ends take the same path, and others branch off

@@ -1,4 +1,4 @@
-// The wire list's text as people write it, with what they can't see in a spreadsheet.
+// The wire list's text as people write it, with the slips that they can't see in a spreadsheet.
 import csv
 import unicode
 import ./board { InvalidInput }
@@ -8,7 +8,11 @@ fn is_unseen(c: Char) -> Bool { c.is_space() or unicode.is_default_ignorable(c) 
 // Rewrites a list as strict CSV with nothing unseen around its headings, and each row on the line
 // where it was. `columns` has the headings that are read.
 pub fn tidy(text: Str, columns: [Text]) -> Text {
-  with_plain_headings(trim_around_quotes(text), columns) catch e {
+  strict = trim_around_quotes(text)
+  {
+    refuse_swallowed_rows(strict)
+    with_plain_headings(strict, columns)
+  } catch e {
     fail match e {
       InvalidInput(invalid) => invalid
       else => InvalidInput { message: "{e}" }
@@ -35,6 +39,19 @@ fn trim_around_quotes(text: Str) -> Text {
 }
 
 fn is_unseen_in_line(c: Char) -> Bool { is_unseen(c) and c != '\n' and c != '\r' }
+
+// Two ditto marks (") quote all that's between them, and a row has at least four commas. This looks
+// at the headings and the extra columns too, before a line break is trimmed from any cell.
+fn refuse_swallowed_rows(text: Str) {
+  var reader = csv.reader(text, ',')
+  while reader.next() {
+    if reader.row.any(cell => (cell.has('\n') or cell.has('\r')) and cell.count(",") >= 4) {
+      sign: LogLine = "has a cell with a line break and four or more commas"
+      harm: LogLine = "its quotes may have swallowed another row"
+      fail InvalidInput { message: "the row that begins on line {reader.line} {sign}, so {harm}" }
+    }
+  }
+}
 
 fn with_plain_headings(text: Str, columns: [Text]) -> Text {
   var reader = csv.reader(text, ',')
