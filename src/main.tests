@@ -522,6 +522,30 @@ test "a list whose ditto marks would swallow a wire is refused" with scenarios {
   )
 }
 
+test "a zero-width space after a group's name doesn't split a pair" with scenarios {
+  expect_on_example(
+    wire_file(["horn,A1,B1,150,", "can-high,A1,B1,150,can", "can-low,A1,B1,150,can\u{200b}"]),
+    ["A1 B1", "A1 A2 B2 B1", "A1 A2 B2 B1"],
+    [150, 300, 300, 300],
+  )
+}
+
+test "names that look the same are one group, and one that can't be seen is none" with scenarios {
+  expect_on_kite(
+    [150, 150, 2000, 2000],
+    [
+      "can-high,A,C,150,can",
+      "can-low,A,C,150,can \u{200b}",
+      "door-up,A,C,150,T\u{fc}r 1",
+      "door-down,A,C,150,Tu\u{308}r\u{a0}1",
+      "horn,A,C,150,\u{2060}",
+      "bell,A,C,150,\u{2060}",
+    ],
+    ["A D C", "A D C", "A D C", "A D C", "A B C", "A D C"],
+    [150, 150, 750, 750],
+  )
+}
+
 test "a reader that goes away ends the tool with 141" with scenarios {
   with_files(["a0 b0 5"], [], () => {
     process = start_command("board wires")
