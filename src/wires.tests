@@ -278,3 +278,63 @@ test "a note is refused just if it has a line break and four commas, and its row
     expect parse(text).wires.size == 2
   }
 }
+
+// What a reader sees in a group's name. No two of these look the same.
+table Glyph   | spellings: List<Text> {
+  gap         | [" "]
+  small_u     | ["u"]
+  capital_u   | ["U"]
+  two         | ["2"]
+  raised_two  | ["\u{b2}"]
+  umlaut      | ["\u{fc}", "u\u{308}"]
+  two_accents | ["\u{1ec7}", "e\u{323}\u{302}", "e\u{302}\u{323}", "\u{ea}\u{323}"]
+}
+
+type Look = List<Glyph> where it.size <= 4
+
+// One of the ways to type a name.
+data Typing { choices: [Pick; 4], invisibles: [Pick?; 8], padding: Padding }
+
+fn Typing.of(self, look: [Glyph]) -> Text {
+  var name = ""
+  for i, glyph in look {
+    choice = @choices[i]
+    spelling = glyph.spellings[Int(choice.run) % glyph.spellings.size]
+    for j, c in spelling.char_list() {
+      name.push_char(if glyph is :gap { choice.among(space_runs) } else { c })
+      if @invisibles[(2 * i + j) % 8] is some(pick) { name.push_char(pick.among(invisible_runs)) }
+    }
+  }
+
+  needs_quotes = name.has('\n') or name.has('\r')
+  Padding { ..@padding, is_quoted: @padding.is_quoted or needs_quotes }.around(name)
+}
+
+fn without_end_gaps(look: [Glyph]) -> List<Glyph> {
+  first = look.find_where(glyph => glyph is not :gap) else return []
+  last = look.find_last_where(glyph => glyph is not :gap) else first
+  copy look[first..last + 1]
+}
+
+test "two wires share a group just if their groups' names look the same, and aren't blank" (
+  look: Look,
+  other: Look,
+  typings: (Typing, Typing),
+  position: u8,
+  glyph: Glyph,
+) {
+  var nearly = copy look
+  nearly.insert(Int(position) % (look.size + 1), glyph)
+  second = each(look, other, copy nearly.first_items(4))
+  list = parse(header + "w,a0,b0,1,{typings.0.of(look)}\nx,a0,b0,1,{typings.1.of(second)}\n")
+  seen = without_end_gaps(look)
+  expect (list.groups.size == 1) == (seen == without_end_gaps(second) and not seen.is_empty())
+}
+
+test "any other name is matched with its invisible characters and its accents as they're written" {
+  expect parse(
+    header + "w,a0,b0,1,\nw\u{200b},a0,b0,1,\n\u{fc},a0,b0,1,\nu\u{308},a0,b0,1,\n"
+  ).wires.map(wire => wire.name) == ["w", "w\u{200b}", "\u{fc}", "u\u{308}"]
+  expect complaint(header + "w,a0\u{200b},b0,1,\n").contains("no peg")
+  expect complaint("group,wire,from,to,gauge\n,w,a0,b0,1\u{200b}").contains("no gauge")
+}
