@@ -25,7 +25,7 @@
 11. No wire is reported on a route that's longer than its limit, with any number of tasks or rounds,
     and whatever the old report holds.
 12. A wire that's alone in the list is routed whenever some path with room is within its limit.
-13. Spaces and invisible characters around a heading never change the report.
+13. Spaces and invisible characters around a heading or a group's name never change the report.
 
 ## Other rules
 - The board file lists each gauge's cross-section, and the unit of cross-section is 0.01 mm².
@@ -39,6 +39,7 @@
   be 0.
 - Names are case-sensitive. Spaces of any kind around the list's cells are dropped, so it can't
   name a peg or a gauge that begins or ends with one. Extra columns and JSON fields are ignored.
+- In a group's name, a tab or a line break is a space too, and two spaces in a row aren't one.
 - Two columns may have the same heading if it's an extra one. Otherwise the list is refused.
 - Spaces and invisible characters outside a cell's quotes are dropped.
 - The rule against a line break and four commas in one cell goes by all that's inside its quotes, in

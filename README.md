@@ -36,6 +36,11 @@ if the report couldn't be written. If it's piped to a program that stops reading
   Spaces of any kind and invisible characters (Unicode's *default ignorable* ones) are dropped
   around each heading.
 
+Groups' names are compared without invisible characters or spaces at the ends, with every kind of
+space as a plain one, and with an accent the same whether it's written as one character or two. If
+nothing is left, the group is blank. Case matters, and so does a letter from another alphabet that
+looks the same. The names of wires, pegs and gauges only lose the spaces at their ends.
+
 Two ditto marks (`"`) quote all that's between them, which can swallow a row. So a list is refused if
 any cell holds both a line break and four or more commas, even if that's a real note. Other notes of
 several lines are fine. **A wire can still vanish** if its row also lacks some cells, so that fewer
@@ -152,7 +157,8 @@ old report that isn't of that form, or names a wire twice, is a mistake in the i
 
 The list and the report:
 - Each row of the list becomes one wire, with the pegs, the gauge and the limit that it names. Two
-  wires are in one group exactly when their rows name the same one.
+  wires are in one group exactly when their rows name the same one. Which spellings count as the
+  same name is only tested.
 - The report has one entry for each wire, in order, and a group's wires are all routed or all
   unrouted.
 - A routed wire runs along the board's channels from its first end peg to its second.

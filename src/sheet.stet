@@ -5,6 +5,19 @@ import ./board { InvalidInput }
 
 fn is_unseen(c: Char) -> Bool { c.is_space() or unicode.is_default_ignorable(c) }
 
+// Returns the one spelling that stands for all those of a group's name that look the same.
+pub fn group_name(cell: Str) -> Text {
+  var visible = ""
+  for c in cell.chars {
+    if not unicode.is_default_ignorable(c) {
+      visible.push_char(if c.is_space() { ' ' } else { c })
+    }
+  }
+
+  // This comes last, since an invisible character can keep an accent from its letter.
+  unicode.nfc(visible.trim())
+}
+
 // Rewrites a list as strict CSV with nothing unseen around its headings, and each row on the line
 // where it was. `columns` has the headings that are read.
 pub fn tidy(text: Str, columns: [Text]) -> Text {

@@ -73,7 +73,7 @@ pub fn WireList.parse(text: Str, board: Board) -> WireList {
   WireList.of_rows(rows.map(row => row.trimmed()), board)
 }
 
-// `trim_cells` leaves a no-break space, which would make two groups of names that look the same.
+// `trim_cells` only drops plain spaces and tabs.
 fn Row.trimmed(self) -> Row {
   Row {
     wire: Name.of(unicode.trim(@wire))
@@ -81,7 +81,7 @@ fn Row.trimmed(self) -> Row {
     from: unicode.trim(@from),
     to: unicode.trim(@to),
     gauge: unicode.trim(@gauge),
-    group: unicode.trim(@group),
+    group: sheet.group_name(@group),
     max_length: unicode.trim(@max_length),
   }
 }
