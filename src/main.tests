@@ -359,6 +359,38 @@ test "a group's new wire goes around a later group's old route" with scenarios {
   }.gives(["A B", "B D C", "B C"], [150, 400, 0, 150, 150, 0, 0], ["brake added"])
 }
 
+test "an unchanged wire isn't lost to a new one, after a group that can never fit" with scenarios {
+  Revision {
+    capacities: [600],
+    rows: ["new,A,B,400,", "feed,A,B,400,motor", "return,A,B,400,motor", "old,A,B,400,"],
+    old_routes: ["feed A B", "old A B"],
+  }.gives(
+    [
+      "no_room: A-B needs 400 of 200",
+      "no_room: A-B needs 800 of 200",
+      "no_room: A-B needs 800 of 200",
+      "A B",
+    ],
+    [400],
+    ["feed lost"],
+  )
+}
+
+test "a wire stays after two groups in turn have been taken up from its route" with scenarios {
+  Revision {
+    capacities: [2000, 2000, 600, 600],
+    rows: [
+      "feed,A,C,400,motor", "return,A,C,400,motor", "fan,A,C,400,cooling", "pump,A,C,400,cooling",
+      "power,A,C,400,",
+    ],
+    old_routes: ["feed A D C", "fan A D C", "power A D C"],
+  }.gives(
+    ["A B C", "A B C", "A B C", "A B C", "A D C"],
+    [1600, 1600, 400, 400],
+    ["feed moved", "return added", "fan moved", "pump added"],
+  )
+}
+
 test "a mistake in the old report names its file, and exits with 2" with scenarios {
   with_revision(board_file(["a0 b0 5"]), [], report_file(["w a0", "horn a0 b0", "horn"]), () => {
     expect run_command("board wires --keep old") == CommandResult {
