@@ -118,7 +118,7 @@ const no_limits: Slacks = [none; 6]
 data Revision { board: Board, list: WireList, earlier: Earlier }
 
 // No two sets of this board's channels are equally long, so a wire never has a choice of ways.
-fn revision_of(capacities: Capacities, wires: RevisedWires, slacks: Slacks) -> Revision {
+fn revision_of(capacities: Capacities, wires: [RevisedWire], slacks: Slacks) -> Revision {
   pegs: List<Text> = ["0 0 0", "1 103 7", "2 211 -13", "3 -9 89", "4 97 131", "5 229 109"]
   ends: List<Text> = ["0 1", "1 2", "3 4", "4 5", "0 3", "1 4", "2 5", "0 4", "1 5"]
   channels = List.filled_by(9, i => "{ends[i]} {9 - capacities[i]}")
@@ -222,18 +222,20 @@ fn Revision.is_short(self, laid: Laid) -> Bool {
   laid.all((i, pegs) => @allows(@list.wires[i], pegs))
 }
 
+fn Revision.standing_path(self, wire: Wire) -> Pegs? {
+  old_pegs = try @earlier.routes.get(wire.name)
+  paths_between(@board, [wire.from], wire.to).first_where(path => {
+    @allows(wire, path) and (old_pegs == names_of(path) or old_pegs == names_of(path.reversed()))
+  })
+}
+
 // The ticket's first step.
 fn Revision.set_down(self) -> Laid {
   var laid: Laid = Map()
   for group in 0..@list.groups.size {
     var tried = laid
     for i, wire in @list.wires {
-      if wire.group != group { continue }
-      old_pegs = @earlier.routes.get(wire.name) else continue
-      for path in paths_between(@board, [wire.from], wire.to) {
-        if not @allows(wire, path) { continue }
-        if old_pegs == names_of(path) or old_pegs == names_of(path.reversed()) { tried[i] = path }
-      }
+      if wire.group == group and @standing_path(wire) is some(path) { tried[i] = path }
     }
 
     if @overfilled(tried).is_empty() and not @has_loop(@bundle(tried, group)) { laid = tried }
@@ -392,5 +394,54 @@ test "a wire that's alone is routed just if a path with room is within its limit
     printed = Revision { ..revision, list }.run(1)
     audit.check(revision.board, list, printed)
     expect (printed.wires[0] is :routed(_)) == has_way
+  }
+}
+
+// A group's old routes, if all its wires have one that stands and they form no loop.
+fn Revision.unchanged(self, group: Size) -> Laid? {
+  var laid: Laid = Map()
+  for i, wire in @list.wires {
+    if wire.group == group { laid[i] = try @standing_path(wire) }
+  }
+
+  if @has_loop(@bundle(laid, group)) { none } else { laid }
+}
+
+// Wires that all ran from one corner, so that their old routes compete for room.
+data CrowdedWire { is_far: Bool, gauge: SmallGauge, has_new_twin: Bool }
+
+fn crowded_wires(crowd: [CrowdedWire; 4]) -> List<RevisedWire> {
+  groups: [SmallGroup; 4] = [:red, :blue, :alone, :alone]
+  var wires = List<RevisedWire>()
+  for i, wire in crowd {
+    to = if wire.is_far { 2 } else { 1 }
+    wires.push(RevisedWire { from: 0, to, gauge: wire.gauge, group: groups[i], was: :first_path })
+    if wire.has_new_twin and i < 2 {
+      wires.push(RevisedWire { from: 0, to, gauge: 4, group: groups[i], was: :absent })
+    }
+  }
+
+  wires
+}
+
+test "a group stays if all its old routes stand, form no loop and fit beside those that stay" (
+  capacities: Capacities,
+  wires: RevisedWires,
+  crowd: [CrowdedWire; 4],
+  slacks: Slacks,
+) {
+  revision =
+    revision_of(capacities, each(copy wires[..], crowded_wires(crowd)), each(no_limits, slacks))
+  staying = plan_staying(revision.board, revision.list, revision.earlier)
+  var laid: Laid = Map()
+  for i, wire in revision.list.wires {
+    if staying.get(wire.group) is some(plan) { laid[i] = plan.routes[wire.leg].pegs }
+  }
+
+  for group in 0..revision.list.groups.size {
+    if staying.has(group) { continue }
+    var tried = revision.unchanged(group) else continue
+    for i, pegs in laid { tried[i] = pegs }
+    expect not revision.overfilled(tried).is_empty()
   }
 }
