@@ -26,6 +26,8 @@
     and whatever the old report holds.
 12. A wire that's alone in the list is routed whenever some path with room is within its limit.
 13. Spaces and invisible characters around a heading or a group's name never change the report.
+14. With `--keep`, a group stays if all its wires' old routes stand, form no loop, and fit beside the
+    groups that stay.
 
 ## Other rules
 - The board file lists each gauge's cross-section, and the unit of cross-section is 0.01 mm².
@@ -102,7 +104,7 @@
   as routed before.
 - Groups are taken in the order of their first rows. A group's standing routes are set down if they
   form no loop and fit in the room left, at today's gauges. They needn't touch each other. Otherwise
-  none is set down, and the group is routed afresh, as is one with no standing route.
+  none is set down. A group that no turn sets down is routed afresh, as is one with no standing route.
 - A route of just one peg stands like any other, so it's enough for its group to be set down.
 - When that's done for every group, those that were set down get their other wires, in the same
   order. The old routes are the trunk, wherever their rows are in the list. The other wires follow
@@ -112,6 +114,8 @@
 - If a group's new wires overfill both an old channel and a new one, they go around the new one
   first, which may spare the old one. The group is taken up only when its old channels are the only
   ones that are too tight.
-- The groups that are then on the board stay, and are never ripped up, not even for a group that was
-  routed before.
+- A later turn has the room that's left after the earlier turns' groups have got their other wires.
+  So one of those new wires can keep out an old route that lacked room at first.
+- The groups that are on the board after the last turn stay, and are never ripped up, not even for a
+  group that was routed before.
 - `changes` is in the list's order, and then has the removed wires in the old report's order.

@@ -144,7 +144,10 @@ within the wire's limit.
 1. In the list's order, each group's standing routes are set down, if they form no loop and fit.
 2. Those groups then get their other wires, which follow the old routes unless that's too long. If
    they don't fit within their limits, the whole group is taken up.
-3. The groups that are now on the board *stay*, and are never ripped up. The rest are routed in the
+3. If any group was taken up, those whose standing routes lacked room get another turn at both steps,
+   in the room that's left. That repeats until a turn takes no group up. A group that was taken up
+   gets no further turn.
+4. The groups that are now on the board *stay*, and are never ripped up. The rest are routed in the
    room that's left.
 
 So a new wire can be given up although a run from nothing would route it. Deleting a group's wires
@@ -229,6 +232,7 @@ With `--keep`:
   board, if it would fit there alone. That's without `--keep`.
 - Which groups stay, and where their other wires run, which is compared with a slow model. If
   neither the board nor the list has changed, no routed wire moves or is lost.
+- A group stays if all its wires' old routes stand, form no loop, and fit beside the groups that stay.
 - Nothing is ripped up for a group that's blocked by just the groups that stay.
 - `changes` is in the right order, and has no wire twice.
 - The audit finds each kind of flaw.

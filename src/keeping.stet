@@ -33,35 +33,62 @@ pub fn plan_staying(board: Board, list: WireList, earlier: Earlier) -> Staying {
   }
 
   groups = find_standing(board, list, earlier)
-  var rooms = board.channels.map(channel => channel.capacity), set_down = Map<Size, Standing>()
+  var waiting = Map<Size, Standing>()
   for number, found in groups {
-    invariant are_among(set_down, groups)
+    invariant are_among(waiting, groups)
 
-    standing = found else continue
-    if standing.can_be_set_down(board, rooms) {
-      take_room(edit rooms, standing.loads)
-      set_down[number] = standing
-    }
+    if found is some(standing) and standing.is_usable(board) { waiting[number] = standing }
   }
 
-  // No group gets its other wires until all are set down, or those could push out an old route.
-  var staying: Staying = Map()
-  for number, standing in set_down {
-    invariant every kept, plan in staying {
-      groups.get(kept) is some(some(own)) and plan.keeps(own.routes)
+  // A group that's taken up leaves its room, so those that lacked room get another turn.
+  var rooms = board.channels.map(channel => channel.capacity), staying: Staying = Map()
+  loop {
+    invariant are_among(waiting, groups) and keep_their_routes(staying, groups)
+
+    // No group gets its other wires until all are set down, or those could push out an old route.
+    laid = set_down(edit waiting, edit rooms)
+    prove are_among(laid, groups)
+    for number, standing in laid {
+      invariant keep_their_routes(staying, groups)
+
+      for channel, area in standing.loads { rooms[channel] += area }
+      plan = planning.plan_around(board, list.groups[number], rooms, standing.routes) else continue
+      take_room(edit rooms, plan.loads)
+      staying[number] = plan
     }
 
-    for channel, area in standing.loads { rooms[channel] += area }
-    plan = planning.plan_around(board, list.groups[number], rooms, standing.routes) else continue
-    take_room(edit rooms, plan.loads)
-    staying[number] = plan
+    if laid.all((number, _) => staying.has(number)) { return staying }
   }
-
-  staying
 }
 
-spec fn are_among(set_down: Map<Size, Standing>, groups: [Standing?]) -> Bool {
-  every number, standing in set_down {
+// Takes room for each waiting group that fits, in order, and returns those. The rest go on waiting.
+fn set_down(edit waiting: Map<Size, Standing>, edit rooms: List<Area>) -> Map<Size, Standing> {
+  claim are_from(result, old waiting) and are_from(waiting, old waiting)
+
+  var laid = Map<Size, Standing>()
+  for number, standing in waiting {
+    if standing.loads.all((channel, area) => area <= rooms[channel]) {
+      take_room(edit rooms, standing.loads)
+      laid[number] = standing
+    }
+  }
+
+  waiting.retain((number, _) => not laid.has(number))
+  laid
+}
+
+spec fn are_from(part: Map<Size, Standing>, whole: Map<Size, Standing>) -> Bool {
+  every number, standing in part { whole.get(number) is some(own) and identical(own, standing) }
+}
+
+spec fn keep_their_routes(staying: Staying, groups: [Standing?]) -> Bool {
+  every number, plan in staying {
+    groups.get(number) is some(some(own)) and plan.keeps(own.routes)
+  }
+}
+
+spec fn are_among(chosen: Map<Size, Standing>, groups: [Standing?]) -> Bool {
+  every number, standing in chosen {
     groups.get(number) is some(some(own)) and identical(own, standing)
   }
 }
@@ -107,10 +134,9 @@ fn standing_route(board: Board, list: WireList, earlier: Earlier, wire: Wire) ->
   if route.is_too_long(board, wire.limit) { none } else { route }
 }
 
-fn Standing.can_be_set_down(self, board: Board, rooms: [Area]) -> Bool {
-  not @routes.is_empty()
-    and not planning.forms_loop(board, @loads)
-    and @loads.all((channel, area) => area <= rooms[channel])
+// Whether the routes can be set down, given room.
+fn Standing.is_usable(self, board: Board) -> Bool {
+  not @routes.is_empty() and not planning.forms_loop(board, @loads)
 }
 
 fn take_room(edit rooms: List<Area>, loads: Loads) {

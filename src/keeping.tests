@@ -64,8 +64,27 @@ test "groups get their other wires in order, and one that's taken up leaves its 
   expect kept(triangle(4), rows, ["w a0 b0", "x a0 b0"]) == ["x a0 b0", "new-x a0 b0"]
 }
 
-test "a route that didn't fit isn't set down when another group is taken up" {
+test "a route that didn't fit is set down when another group is taken up" {
   rows: List<Text> = ["w,a0,b0,3,g", "new,a0,b0,3,g", "x,a0,b0,3,"]
+  expect kept(triangle(5), rows, ["w a0 b0", "x a0 b0"]) == ["x a0 b0"]
+}
+
+test "a later turn has only the room that the earlier one's new wires have left" {
+  rows: List<Text> = [
+    "w,a0,b0,4,g", "new-w,a0,b0,4,g", "x,a0,b0,3,", "y,a0,b0,1,h", "new-y,a0,b0,2,h",
+  ]
+  expect kept(triangle(5), rows, ["w a0 b0", "x a0 b0", "y a0 b0"]) == ["y a0 b0", "new-y a0 b0"]
+}
+
+test "a later turn sets all its groups down before any gets its other wires" {
+  rows: List<Text> = [
+    "w,a0,b0,5,g", "new-w,a0,b0,1,g", "x,a0,b0,2,h", "new-x,a0,b0,2,h", "y,a0,b0,2,",
+  ]
+  expect kept(triangle(5), rows, ["w a0 b0", "x a0 b0", "y a0 b0"]) == ["y a0 b0"]
+}
+
+test "a group that was taken up gets no further turn, even if it would now fit" {
+  rows: List<Text> = ["w,a0,b0,1,g", "new-w,a0,b0,2,g", "x,a0,b0,3,h", "new-x,a0,b0,3,h"]
   expect kept(triangle(5), rows, ["w a0 b0", "x a0 b0"]).is_empty()
 }
 
@@ -142,6 +161,23 @@ fn revision_of(capacities: Capacities, wires: [RevisedWire], slacks: Slacks) -> 
   }
 
   Revision { list: wires_of(board, rows), board, earlier }
+}
+
+// Wires that all ran from one corner, so that their old routes compete for room.
+data CrowdedWire { is_far: Bool, gauge: SmallGauge, has_new_twin: Bool }
+
+fn crowded_wires(crowd: [CrowdedWire; 4]) -> List<RevisedWire> {
+  groups: [SmallGroup; 4] = [:red, :blue, :alone, :alone]
+  var wires = List<RevisedWire>()
+  for i, wire in crowd {
+    to = if wire.is_far { 2 } else { 1 }
+    wires.push(RevisedWire { from: 0, to, gauge: wire.gauge, group: groups[i], was: :first_path })
+    if wire.has_new_twin and i < 2 {
+      wires.push(RevisedWire { from: 0, to, gauge: 4, group: groups[i], was: :absent })
+    }
+  }
+
+  wires
 }
 
 type Pegs = List<Size>
@@ -229,33 +265,40 @@ fn Revision.standing_path(self, wire: Wire) -> Pegs? {
   })
 }
 
-// The ticket's first step.
-fn Revision.set_down(self) -> Laid {
-  var laid: Laid = Map()
-  for group in 0..@list.groups.size {
-    var tried = laid
-    for i, wire in @list.wires {
-      if wire.group == group and @standing_path(wire) is some(path) { tried[i] = path }
-    }
-
-    if @overfilled(tried).is_empty() and not @has_loop(@bundle(tried, group)) { laid = tried }
+// The first step of a turn, for one group.
+fn Revision.set_down(self, laid: Laid, group: Size) -> Laid? {
+  var tried = laid
+  for i, wire in @list.wires {
+    if wire.group == group and @standing_path(wire) is some(path) { tried[i] = path }
   }
 
-  laid
+  fits = @overfilled(tried).is_empty() and not @has_loop(@bundle(tried, group))
+  if fits and tried.size > laid.size { tried } else { none }
 }
 
-// The ticket's second step.
 fn Revision.staying(self) -> Laid {
-  var laid = @set_down()
-  for group in 0..@list.groups.size {
-    if not laid.any((i, _) => @list.wires[i].group == group) { continue }
-    match @within_limits(laid, group) {
-      some(whole) => laid = whole
-      none => laid.retain((i, _) => @list.wires[i].group != group)
+  var laid: Laid = Map(), have_had_turn = List<Size>()
+  loop {
+    var in_turn = List<Size>(), was_any_taken_up = false
+    for group in 0..@list.groups.size {
+      if have_had_turn.has(group) { continue }
+      laid = @set_down(laid, group) else continue
+      in_turn.push(group)
     }
-  }
 
-  laid
+    for group in in_turn {
+      have_had_turn.push(group)
+      match @within_limits(laid, group) {
+        some(whole) => laid = whole
+        none => {
+          laid.retain((i, _) => @list.wires[i].group != group)
+          was_any_taken_up = true
+        }
+      }
+    }
+
+    if not was_any_taken_up { return laid }
+  }
 }
 
 fn Revision.within_limits(self, laid: Laid, group: Size) -> Laid? {
@@ -345,10 +388,12 @@ type Rounds = Int where 1 <= it <= 4
 test "the groups that stay are those of a slow model, and are reported on its routes" (
   capacities: Capacities,
   wires: RevisedWires,
+  crowd: [CrowdedWire; 4],
   slacks: Slacks,
   rounds: Rounds,
 ) {
-  revision = revision_of(capacities, wires, each(no_limits, slacks))
+  revision =
+    revision_of(capacities, each(copy wires[..], crowded_wires(crowd)), each(no_limits, slacks))
   printed = revision.run(rounds)
   audit.check(revision.board, revision.list, printed)
 
@@ -405,23 +450,6 @@ fn Revision.unchanged(self, group: Size) -> Laid? {
   }
 
   if @has_loop(@bundle(laid, group)) { none } else { laid }
-}
-
-// Wires that all ran from one corner, so that their old routes compete for room.
-data CrowdedWire { is_far: Bool, gauge: SmallGauge, has_new_twin: Bool }
-
-fn crowded_wires(crowd: [CrowdedWire; 4]) -> List<RevisedWire> {
-  groups: [SmallGroup; 4] = [:red, :blue, :alone, :alone]
-  var wires = List<RevisedWire>()
-  for i, wire in crowd {
-    to = if wire.is_far { 2 } else { 1 }
-    wires.push(RevisedWire { from: 0, to, gauge: wire.gauge, group: groups[i], was: :first_path })
-    if wire.has_new_twin and i < 2 {
-      wires.push(RevisedWire { from: 0, to, gauge: 4, group: groups[i], was: :absent })
-    }
-  }
-
-  wires
 }
 
 test "a group stays if all its old routes stand, form no loop and fit beside those that stay" (
