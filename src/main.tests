@@ -486,6 +486,26 @@ test "a wire that stays isn't ripped up for one that would be too long" with sce
   }.gives(["A B C", "too_long: A-B needs 150 of 50"], [150, 150, 0, 0, 0, 0, 0], [])
 }
 
+test "an easy limit in a group's last row doesn't lose the group" with scenarios {
+  expect_routing(
+    ["A 0 0", "B 100 0", "C 0 120"],
+    ["A B 2000", "A C 2000", "B C 2000"],
+    ["ab,A,B,150,lamps,", "ac,A,C,150,lamps,300", "bc,B,C,150,lamps,160"],
+    ["A B", "A B C", "B C"],
+    [300, 0, 300],
+  )
+}
+
+test "a wire doesn't leave its group altogether to meet its limit" with scenarios {
+  expect_routing(
+    ["A 0 0", "B 50 0", "C -50 40", "D 100 40"],
+    ["A B 2000", "C D 2000", "A C 2000", "B D 2000"],
+    ["plus,A,B,150,pair,", "minus,C,D,150,pair,160"],
+    ["too_long: ", "too_long: "],
+    [0, 0, 0, 0],
+  )
+}
+
 test "a limit that can't be read names its wire, and exits with 2" with scenarios {
   with_files(["a0 b0 5"], ["lamp,a0,b0,1,,250.5", "stub,a0,b0,1,,120.125"], () => {
     expect run_command("board wires") == CommandResult {
