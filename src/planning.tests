@@ -491,3 +491,38 @@ fn expect_short_or_too_long(
     }
   }
 }
+
+// A wire of one group. Few limits are possible, so that they often tie.
+data LimitedWire { from: GridPeg, to: GridPeg, gauge: samples.SmallGauge, steps: Steps? }
+type Steps = Int where 1 <= it <= 5
+
+fn LimitedWire.limit(self) -> Int? { @steps.map(steps => steps * 10 + 5) }
+
+fn rows_of(board: Board, wires: [LimitedWire]) -> List<Text> {
+  List.filled_by(wires.size, i => {
+    (from, to) = (board.pegs[wires[i].from].name, board.pegs[wires[i].to].name)
+    "w{i},{from},{to},{wires[i].gauge},g,{wires[i].limit().map(limit => "{limit}") else ""}"
+  })
+}
+
+fn parts_of(board: Board, plan: Plan) -> Int {
+  pegs = plan.routes.filter(route => route.pegs.size > 1).flat_map(route => route.pegs)
+  Set.of(pegs).size - plan.loads.size
+}
+
+test "a group isn't too long if it's routed with its rows in order of limit, in no more parts" (
+  capacities: GridCapacities,
+  wires: [LimitedWire; 5],
+) {
+  board = board_of(List.filled_by(14, i => "{samples.grid_channels[i]} {20 - 2 * capacities[i]}"))
+  for count in 2..=5 {
+    listed = wires[..count]
+    if attempt(board, rows_of(board, listed)) is not :blocked(:too_long, _) { continue }
+
+    unlimited = listed.map(wire => LimitedWire { ..wire, steps: none })
+    :fits(first) = attempt(board, rows_of(board, unlimited)) else panic("some way has room")
+    by_limit = listed.sorted_by(wire => wire.limit() else Int.max_value())
+    other = attempt(board, rows_of(board, by_limit))
+    expect not (other is :fits(plan) and parts_of(board, plan) <= parts_of(board, first))
+  }
+}
