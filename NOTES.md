@@ -1,10 +1,7 @@
 # Notes
 
 ## Open questions
-- **May a wire leave its group altogether, to keep within its limit?** Of a pair on two parallel
-  channels, the second wire may be too long if it follows the first, and touch it nowhere if it
-  doesn't. For now the group is given up as `too_long`, with an empty `blocked_by`, since a group is
-  never broken into parts that don't touch just to make it fit.
+None.
 
 ## Rules that must always hold
 1. No channel ever holds more than its capacity, at any step of any task.
@@ -87,8 +84,12 @@
   too long takes its own shortest path, in the room that the group's earlier wires leave. That path
   may use a channel that the rest of the group avoids, and later wires follow it. This layout is
   used if it forms no loop, and falls into no more parts than the first one did.
-- Failing that, all the group's wires try their own shortest paths, as when the trunk is blocked. If
-  those aren't used either, or one is too long, the reason is `too_long`.
+- Failing that, all the group's wires try their own shortest paths, as when the trunk is blocked.
+- If those aren't used either, or one is too long, all of that is tried once more with the rows in
+  order of limit. Wires with the same ends then take the place and the direction of the first row
+  that has their least limit. If that gives no layout in as few parts as the very first one, the
+  reason is `too_long`, and its channels are those of the try in the list's order.
+- A wire may not leave its group altogether to meet its limit.
 - With `too_long`, `blocked_by` is about the group's first wire that's still too long, and just one
   of its equally short paths. `needed` counts the group's other wires in that channel too. If every
   wire could be short enough, but only by a loop or by parting, it's about the first that was too

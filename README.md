@@ -89,8 +89,10 @@ way around is 101.6 mm long.
 ```
 
 A wire that would be too long if it followed its group tries its own shortest path that has room. If
-it still can't be laid within its limit, it's blocked like any other, and others are ripped up for
-it.
+that doesn't help, a group that's being routed afresh is tried once more, as if its rows were in order
+of limit: least first, no limit last, and ties as they're listed. That layout is used unless it falls
+into more parts than the group's first one did. If the wire still can't be laid within its limit, it's
+blocked like any other, and others are ripped up for it.
 
 `too_long` means that it was given up although a longer way had room. `blocked_by` then lists, in
 the board's order, the channels that lacked room for it on its shortest path over the whole board.
@@ -98,8 +100,13 @@ That's empty if the path is itself too long. If no way had room, the reason is `
 the limit.
 
 The rest of its group is given up with it, with the same reason and channels. A group never makes a
-loop or breaks apart to keep within a limit, so `blocked_by` can also be empty when that's the only
-way. Giving the wire a group of its own then frees it.
+loop or breaks apart to keep within a limit, so `blocked_by` can also be empty when each wire could
+be short enough by itself. Giving the wire a group of its own then frees it.
+
+**A group can still be `too_long` on an empty board, although some layout meets all its limits.** Only
+those two orders of its rows are tried, and only one of a wire's equally short paths. The least limit
+isn't always the hardest to meet, either. It may help to list first the wire that has least to spare,
+or to swap a wire's ends.
 
 ## Revising a harness
 `--keep OLD.json` keeps the routes of an earlier report, so that few wires have to be pulled and
@@ -200,7 +207,7 @@ With `--keep`:
 
 **Where the proofs stop:**
 - They start once the files have been read, and end before the report is turned into JSON. Finding
-  the list's columns, reading a limit's digits and measuring a channel are only tested. The audit
+  the list's rows and columns, reading a limit's digits and measuring a channel are only tested. The audit
   doesn't notice a column of limits that was taken for an extra one.
 - Those about claiming and freeing follow one task, and say nothing of what other tasks see or do
   meanwhile.
@@ -226,6 +233,7 @@ With `--keep`:
   has several equally short paths, only one of them is tried.
 - A wire that's alone in the list is routed whenever some path with room is within its limit.
 - When a wire that would be too long leaves its trunk, and which channels `too_long` names.
+- When a group is laid in order of limit, and that it then has the routes that such a list would give.
 - Measuring a detour, and choosing which of the ranked groups to rip up.
 - The round limit, when the rounds end early, and which round is reported.
 - With one task and enough rounds, each group whose wires have the same ends has a turn on the

@@ -68,7 +68,7 @@ pub fn Earlier.standing_route(self, board: Board, wire: Str, from: Size, to: Siz
   ends = (route.pegs[0], route.pegs[route.pegs.size - 1])
   if ends == (from, to) { return route }
   if ends != (to, from) { return none }
-  Route { pegs: route.pegs.reversed(), channels: route.channels.reversed() }
+  route.reversed()
 }
 
 // Returns the route that runs by these pegs, if they're a path.

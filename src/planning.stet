@@ -37,6 +37,10 @@ pub spec fn Plan.is_sound(self, board: Board, group: Group) -> Bool {
   @is_whole(board, group) and @is_within_limits(board, group.legs)
 }
 
+spec fn Plan.has_room(self, rooms: [Area]) -> Bool {
+  every channel, area in @loads { channel < rooms.size and area <= rooms[channel] }
+}
+
 spec fn area_in(channel: Size, legs: [Leg], routes: [Route]) -> Int {
   if legs.is_empty() or legs.size != routes.size { return 0 }
   last = legs.size - 1
@@ -59,9 +63,7 @@ pub fn plan_group(board: Board, group: Group, rooms: [Area]) -> Attempt {
   claim result.is_sound(board, group)
 
   // A plan never asks a channel for more room than it has.
-  claim if result is :fits(plan) {
-    every channel, area in plan.loads { area <= rooms[channel] }
-  }
+  claim if result is :fits(plan) { plan.has_room(rooms) }
 
   // Limits change nothing for a group whose first layout is blocked, or is within them.
   claim if group.legs.all(leg => board.are_connected(leg.from, leg.to)) {
@@ -76,7 +78,23 @@ pub fn plan_group(board: Board, group: Group, rooms: [Area]) -> Attempt {
 
   attempt = first_layout(board, group, rooms)
   :fits(first) = attempt else return attempt
-  overlong = first.find_too_long(board, group) else return attempt
+  as_listed = meet_limits(board, group, rooms, first)
+  if as_listed is :blocked(_, _)
+      and plan_by_limit(board, group, rooms) is some(plan)
+      and plan.can_replace(first, board, group) {
+    return :fits(plan)
+  }
+
+  as_listed
+}
+
+// Returns the first layout if it's within its limits. Otherwise it finds another, or is `too_long`.
+fn meet_limits(board: Board, group: Group, rooms: [Area], first: Plan) -> Attempt {
+  proved require first.is_whole(board, group) and first.has_room(rooms)
+  claim result.is_sound(board, group)
+  claim if result is :fits(plan) { plan.has_room(rooms) }
+
+  overlong = first.find_too_long(board, group) else return :fits(first)
 
   // The group is laid again in the same two ways, but a leg may now leave it to be short enough.
   // The trunk stays out of the same channels, so that it doesn't move.
@@ -100,12 +118,37 @@ pub fn plan_group(board: Board, group: Group, rooms: [Area]) -> Attempt {
   :blocked(:too_long, first.shortest_path_blockers(board, group, rooms, overlong))
 }
 
+// Plans a group as if its rows were in order of limit, so that the tightest sets the trunk.
+fn plan_by_limit(board: Board, group: Group, rooms: [Area]) -> Plan? {
+  claim if result is some(plan) { plan.is_sound(board, group) and plan.has_room(rooms) }
+
+  order = group.order_by_limit()
+  sorted = Group { legs: order.map(position => group.legs[position].as_limited()) }
+  if sorted == group { return none }  // That has just been tried.
+
+  :fits(first) = first_layout(board, sorted, rooms) else return none
+  :fits(plan) = meet_limits(board, sorted, rooms, first) else return none
+
+  // With every route fixed, this only puts them back in the group's own order.
+  var routes: FixedRoutes = Map()
+  for i, position in order {
+    invariant all_connect(routes, board, group.legs)
+
+    route = plan.routes[i]
+    routes[position] = if group.legs[position].limited_by.is_turned {
+      route.reversed()
+    } else {
+      route
+    }
+  }
+
+  plan_around(board, group, rooms, routes)
+}
+
 // Plans a group as if its wires had no limits.
 fn first_layout(board: Board, group: Group, rooms: [Area]) -> Attempt {
   claim if result is :fits(plan) { plan.is_whole(board, group) }
-  claim if result is :fits(plan) {
-    every channel, area in plan.loads { area <= rooms[channel] }
-  }
+  claim if result is :fits(plan) { plan.has_room(rooms) }
 
   // Following the bundle can crowd wires into a branch that they'd do without. But wires that go
   // their own ways only travel together if those ways happen to form a bundle.
@@ -128,8 +171,7 @@ fn Plan.find_too_long(self, board: Board, group: Group) -> Size? {
   none
 }
 
-// Whether the legs that left the first layout made this one short enough, with no loop and without
-// breaking it into more parts.
+// Whether this layout is short enough, with no loop and in no more parts than the first one.
 fn Plan.can_replace(self, first: Plan, board: Board, group: Group) -> Bool {
   @find_too_long(board, group) is none
     and count_parts(board, @loads) is some(parts)
@@ -179,9 +221,7 @@ pub spec fn Plan.keeps(self, fixed: FixedRoutes) -> Bool {
 pub fn plan_around(board: Board, group: Group, rooms: [Area], fixed: FixedRoutes) -> Plan? {
   proved require all_connect(fixed, board, group.legs)
   claim if result is some(plan) { plan.is_sound(board, group) and plan.keeps(fixed) }
-  claim if result is some(plan) {
-    every channel, area in plan.loads { area <= rooms[channel] }
-  }
+  claim if result is some(plan) { plan.has_room(rooms) }
 
   :fits(first) = fit_legs(board, group, rooms, :bundle, fixed) else return none
   if first.find_too_long(board, group) is none { return first }
@@ -223,9 +263,7 @@ fn fit_legs(
   proved require all_connect(fixed, board, group.legs)
   claim if result is :fits(plan) { plan.is_whole(board, group) }
   claim if result is :fits(plan) { plan.keeps(fixed) }
-  claim if result is :fits(plan) {
-    every channel, area in plan.loads { area <= rooms[channel] }
-  }
+  claim if result is :fits(plan) { plan.has_room(rooms) }
 
   // What a channel must hold isn't known until every leg has its route. If that turns out to be too
   // much, the whole group goes around it, since taking some legs out would split the bundle.

@@ -2,7 +2,7 @@ import ./samples {
   GridCapacities, GridPeg, GridWire, GridWires, board_of, earlier_of, grid_of, grid_wires_of,
   least_length, wires_of, Slack,
 }
-import ./wires { Leg }
+import ./wires { Leg, WireList }
 
 // Plans the list's first group on the empty board.
 fn attempt(board: Board, rows: [Text]) -> Attempt {
@@ -390,12 +390,15 @@ test "if a wire's own path would make a loop, the others may take theirs too" {
 }
 
 test "a group makes no loop to keep within its limits" {
-  expect attempt(roof(9, 9), ["w,a0,i0,1,g,", "x,a0,e3,1,g,50", "y,i0,e3,1,g,50"])
+  expect attempt(roof(9, 9), ["w,a0,i0,1,g,99.99", "x,a0,e3,1,g,50", "y,i0,e3,1,g,50"])
     == :blocked(:too_long, [])
+  expect routes(roof(9, 9), ["w,a0,i0,1,g,", "x,a0,e3,1,g,50", "y,i0,e3,1,g,50"])
+    == ["a0 e3 i0", "a0 e3", "i0 e3"]
 }
 
 test "a group isn't broken up to keep within its limits, but a part may be apart already" {
-  expect attempt(rails(9, 9), ["w,a0,f0,2,g,", "x,a1,f1,3,g,50"]) == :blocked(:too_long, [])
+  expect attempt(rails(9, 9), ["w,a0,f0,2,g,69.99", "x,a1,f1,3,g,50"]) == :blocked(:too_long, [])
+  expect routes(rails(9, 9), ["w,a0,f0,2,g,", "x,a1,f1,3,g,50"]) == ["a0 a1 f1 f0", "a1 f1"]
 
   board = board_of(["a0 e0 9", "e0 i0 9", "e0 e3 9", "a0 e3 9", "y0 z0 9"])
   expect routes(board, ["w,a0,i0,1,g,", "x,a0,e3,1,g,50", "y,y0,z0,1,g,"])
@@ -524,5 +527,43 @@ test "a group isn't too long if it's routed with its rows in order of limit, in 
     by_limit = listed.sorted_by(wire => wire.limit() else Int.max_value())
     other = attempt(board, rows_of(board, by_limit))
     expect not (other is :fits(plan) and parts_of(board, plan) <= parts_of(board, first))
+  }
+}
+
+// Each wire's pegs from its own first end, by its name.
+fn paths_of(list: WireList, plan: Plan) -> Map<Text, List<Size>> {
+  Map.of(list.wires, wire => {
+    pegs = plan.routes[wire.leg].pegs
+    (wire.name, if pegs[0] == wire.from { pegs } else { pegs.reversed() })
+  })
+}
+
+test "a group that's too long as listed has its sorted list's very routes, or is blocked as it was" (
+  capacities: GridCapacities,
+  wires: [LimitedWire; 4],
+  twin_steps: [Steps?; 4],
+) {
+  board = board_of(List.filled_by(14, i => "{samples.grid_channels[i]} {20 - 2 * capacities[i]}"))
+  rooms = board.channels.map(channel => channel.capacity)
+  twins = List.filled_by(4, i => {
+    LimitedWire { from: wires[3 - i].to, to: wires[3 - i].from, gauge: 1, steps: twin_steps[i] }
+  })
+
+  all = copy wires[..] + twins
+  for count in 2..=8 {
+    rows = rows_of(board, all[..count])
+    list = wires_of(board, rows)
+    :fits(first) = first_layout(board, list.groups[0], rooms) else continue
+    as_listed = meet_limits(board, list.groups[0], rooms, first)
+    order = List.filled_by(count, i => i).sorted_by(i => all[i].limit() else Int.max_value())
+    sorted_rows = order.map(i => rows[i])
+    if as_listed is :blocked(_, _)
+        and attempt(board, sorted_rows) is :fits(wanted)
+        and parts_of(board, wanted) <= parts_of(board, first) {
+      expect attempt(board, rows) is :fits(plan)
+        and paths_of(list, plan) == paths_of(wires_of(board, sorted_rows), wanted)
+    } else {
+      expect attempt(board, rows) == as_listed
+    }
   }
 }

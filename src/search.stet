@@ -20,6 +20,10 @@ pub spec fn Route.runs_by(self, board: Board, names: [Text]) -> Bool {
       or every i, peg in @pegs { board.is_named(peg, names[names.size - 1 - i]) })
 }
 
+pub fn Route.reversed(self) -> Route {
+  Route { pegs: @pegs.reversed(), channels: @channels.reversed() }
+}
+
 pub fn Route.length(self, board: Board) -> Int {
   @channels.sum(channel => Int(board.channels[channel].length))
 }

@@ -21,7 +21,17 @@ pub data Wire {
 
 // All of a group's wires that join the same two pegs, either way round. They take one path, so
 // it has the least of their limits.
-pub data Leg { from: Size, to: Size, area: Area, limit: Limit? = none }
+pub data Leg {
+  from: Size,
+  to: Size,
+  area: Area,
+  limit: Limit? = none,
+  limited_by: LimitingWire = LimitingWire {},
+}
+
+// The first of a leg's wires that has its limit, if it has one. `is_turned` means that the wire is
+// listed from the leg's second end.
+pub data LimitingWire { row: Size = 0, is_turned: Bool = false }
 
 // Groups are what's routed and ripped up. A wire that names no group is one by itself.
 pub data Group { legs: List<Leg> }
@@ -186,21 +196,42 @@ fn WireList.add_wire(
   limit: Limit?,
   group: Size,
 ) {
-  leg = @groups[group].add(from, to, area, limit)
+  leg = @groups[group].add(from, to, area, limit, @wires.size)
   @wires.push(Wire { name, from, to, area, limit, group, leg })
 }
 
 // Adds a wire to the leg that has its ends, and returns that leg's position.
-fn Group.add(edit self, from: Size, to: Size, area: WireArea, limit: Limit?) -> Size {
+fn Group.add(edit self, from: Size, to: Size, area: WireArea, limit: Limit?, row: Size) -> Size {
   if @legs.find_where(leg => leg.joins(from, to)) is some(position) {
     edit leg = @legs[position]
     leg.area += area
-    if limit is some(own) { leg.limit = min(own, leg.limit else own) }
+    if limit is some(own) and not (leg.limit is some(least) and least <= own) {
+      leg.limit = own
+      leg.limited_by = LimitingWire { row, is_turned: from != leg.from }
+    }
+
     return position
   }
 
-  @legs.push(Leg { from, to, area, limit })
+  limited_by = if limit is none { LimitingWire {} } else { LimitingWire { row } }
+  @legs.push(Leg { from, to, area, limit, limited_by })
   @legs.size - 1
+}
+
+// Returns the legs' positions in the order that they'd have if the rows were sorted by limit: least
+// first, no limit last, and ties as they're listed.
+pub fn Group.order_by_limit(self) -> List<Size> {
+  List.filled_by(@legs.size, position => Size(position)).sorted_by(position => {
+    leg = @legs[position]
+    (leg.limit is none, leg.limit else 0, leg.limited_by.row)
+  })
+}
+
+// The leg as it would be if the wire that limits it were listed first. Which of its equally short
+// paths it takes can depend on the end that it starts from.
+pub fn Leg.as_limited(self) -> Leg {
+  if not @limited_by.is_turned { return self }
+  Leg { ..self, from: @to, to: @from, limited_by: LimitingWire { row: @limited_by.row } }
 }
 
 fn Leg.joins(self, a: Size, b: Size) -> Bool { (@from, @to) == (a, b) or (@from, @to) == (b, a) }
