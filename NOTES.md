@@ -23,8 +23,8 @@ None.
     and whatever the old report holds.
 12. A wire that's alone in the list is routed whenever some path with room is within its limit.
 13. Spaces and invisible characters around a heading or a group's name never change the report.
-14. With `--keep`, a group stays if all its wires' old routes stand, form no loop, and fit beside the
-    groups that stay.
+14. With `--keep`, a group stays if all its wires' old routes stand, form no loop, and fit beside
+    the groups that stay.
 
 ## Other rules
 - The board file lists each gauge's cross-section, and the unit of cross-section is 0.01 mm².
@@ -105,7 +105,8 @@ None.
   as routed before.
 - Groups are taken in the order of their first rows. A group's standing routes are set down if they
   form no loop and fit in the room left, at today's gauges. They needn't touch each other. Otherwise
-  none is set down. A group that no turn sets down is routed afresh, as is one with no standing route.
+  none is set down. A group that no turn sets down is routed afresh, as is one with no standing
+  route.
 - A route of just one peg stands like any other, so it's enough for its group to be set down.
 - When that's done for every group, those that were set down get their other wires, in the same
   order. The old routes are the trunk, wherever their rows are in the list. The other wires follow

@@ -41,11 +41,11 @@ space as a plain one, and with an accent the same whether it's written as one ch
 nothing is left, the group is blank. Case matters, and so does a letter from another alphabet that
 looks the same. The names of wires, pegs and gauges only lose the spaces at their ends.
 
-Two ditto marks (`"`) quote all that's between them, which can swallow a row. So a list is refused if
-any cell holds both a line break and four or more commas, even if that's a real note. Other notes of
-several lines are fine. **A wire can still vanish** if its row also lacks some cells, so that fewer
-than four commas lie between the marks. And no mark ever repeats the cell above: `""` is a blank, so
-it means no group or no limit, and `”` or `〃` is a group's name like any other.
+Two ditto marks (`"`) quote all that's between them, which can swallow a row. So a list is refused
+if any cell holds both a line break and four or more commas, even if that's a real note. Other notes
+of several lines are fine. **A wire can still vanish** if its row also lacks some cells, so that
+fewer than four commas lie between the marks. And no mark ever repeats the cell above: `""` is a
+blank, so it means no group or no limit, and `”` or `〃` is a group's name like any other.
 
 ## How it routes
 Each task takes a group, finds a shortest path over the channels that have room, and claims the whole
@@ -89,10 +89,10 @@ way around is 101.6 mm long.
 ```
 
 A wire that would be too long if it followed its group tries its own shortest path that has room. If
-that doesn't help, a group that's being routed afresh is tried once more, as if its rows were in order
-of limit: least first, no limit last, and ties as they're listed. That layout is used unless it falls
-into more parts than the group's first one did. If the wire still can't be laid within its limit, it's
-blocked like any other, and others are ripped up for it.
+that doesn't help, a group that's being routed afresh is tried once more, as if its rows were in
+order of limit: least first, no limit last, and ties as they're listed. That layout is used unless
+it falls into more parts than the group's first one did. If the wire still can't be laid within its
+limit, it's blocked like any other, and others are ripped up for it.
 
 `too_long` means that it was given up although a longer way had room. `blocked_by` then lists, in
 the board's order, the channels that lacked room for it on its shortest path over the whole board.
@@ -103,10 +103,10 @@ The rest of its group is given up with it, with the same reason and channels. A 
 loop or breaks apart to keep within a limit, so `blocked_by` can also be empty when each wire could
 be short enough by itself. Giving the wire a group of its own then frees it.
 
-**A group can still be `too_long` on an empty board, although some layout meets all its limits.** Only
-those two orders of its rows are tried, and only one of a wire's equally short paths. The least limit
-isn't always the hardest to meet, either. It may help to list first the wire that has least to spare,
-or to swap a wire's ends.
+**A group can still be `too_long` on an empty board, although some layout meets all its limits.**
+Only those two orders of its rows are tried, and only one of a wire's equally short paths. The least
+limit isn't always the hardest to meet, either. It may help to list first the wire that has least to
+spare, or to swap a wire's ends.
 
 ## Revising a harness
 `--keep OLD.json` keeps the routes of an earlier report, so that few wires have to be pulled and
@@ -151,9 +151,9 @@ within the wire's limit.
 1. In the list's order, each group's standing routes are set down, if they form no loop and fit.
 2. Those groups then get their other wires, which follow the old routes unless that's too long. If
    they don't fit within their limits, the whole group is taken up.
-3. If any group was taken up, those whose standing routes lacked room get another turn at both steps,
-   in the room that's left. That repeats until a turn takes no group up. A group that was taken up
-   gets no further turn.
+3. If any group was taken up, those whose standing routes lacked room get another turn at both
+   steps, in the room that's left. That repeats until a turn takes no group up. A group that was
+   taken up gets no further turn.
 4. The groups that are now on the board *stay*, and are never ripped up. The rest are routed in the
    room that's left.
 
@@ -207,8 +207,8 @@ With `--keep`:
 
 **Where the proofs stop:**
 - They start once the files have been read, and end before the report is turned into JSON. Finding
-  the list's rows and columns, reading a limit's digits and measuring a channel are only tested. The audit
-  doesn't notice a column of limits that was taken for an extra one.
+  the list's rows and columns, reading a limit's digits and measuring a channel are only tested. The
+  audit doesn't notice a column of limits that was taken for an extra one.
 - Those about claiming and freeing follow one task, and say nothing of what other tasks see or do
   meanwhile.
 - Those about `--keep` cover each step. That the command passes one step's answer to the next is only
@@ -233,14 +233,16 @@ With `--keep`:
   has several equally short paths, only one of them is tried.
 - A wire that's alone in the list is routed whenever some path with room is within its limit.
 - When a wire that would be too long leaves its trunk, and which channels `too_long` names.
-- When a group is laid in order of limit, and that it then has the routes that such a list would give.
+- When a group is laid in order of limit, and that it then has the routes that such a list would
+  give.
 - Measuring a detour, and choosing which of the ranked groups to rip up.
 - The round limit, when the rounds end early, and which round is reported.
 - With one task and enough rounds, each group whose wires have the same ends has a turn on the
   board, if it would fit there alone. That's without `--keep`.
 - Which groups stay, and where their other wires run, which is compared with a slow model. If
   neither the board nor the list has changed, no routed wire moves or is lost.
-- A group stays if all its wires' old routes stand, form no loop, and fit beside the groups that stay.
+- A group stays if all its wires' old routes stand, form no loop, and fit beside the groups that
+  stay.
 - Nothing is ripped up for a group that's blocked by just the groups that stay.
 - `changes` is in the right order, and has no wire twice.
 - The audit finds each kind of flaw.

@@ -302,6 +302,7 @@ fn lay_legs(
   fixed_channels = fixed.values().flat_map(route => route.channels)
   var plan = Plan { routes: [], loads: Map(), too_tight }
   for done, leg in group.legs {
+    // The legs that are done are routed from end to end, and the loads count just those.
     invariant plan.connects(board, group.legs[..done])
     invariant plan.has_whole_loads(group.legs[..done])
 
