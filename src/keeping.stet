@@ -4,7 +4,7 @@ import ./board { Board }
 import ./earlier { Earlier }
 import ./fill { Area }
 import ./planning { FixedRoutes, Plan }
-import ./reservations { Loads }
+import ./room { Loads }
 import ./search { Route }
 import ./wires { Group, Wire, WireList }
 
@@ -41,7 +41,7 @@ pub fn plan_staying(board: Board, list: WireList, earlier: Earlier) -> Staying {
   }
 
   // A group that's taken up leaves its room, so those that lacked room get another turn.
-  var rooms = board.channels.map(channel => channel.capacity), staying: Staying = Map()
+  var rooms = room.of_empty_board(board), staying: Staying = Map()
   loop {
     invariant are_among(waiting, groups) and keep_their_routes(staying, groups)
 
@@ -51,9 +51,9 @@ pub fn plan_staying(board: Board, list: WireList, earlier: Earlier) -> Staying {
     for number, standing in laid {
       invariant keep_their_routes(staying, groups)
 
-      for channel, area in standing.loads { rooms[channel] += area }
+      room.give_back(edit rooms, standing.loads)
       plan = planning.plan_around(board, list.groups[number], rooms, standing.routes) else continue
-      take_room(edit rooms, plan.loads)
+      room.take_for(edit rooms, plan.loads)
       staying[number] = plan
     }
 
@@ -67,10 +67,7 @@ fn set_down(edit waiting: Map<Size, Standing>, edit rooms: List<Area>) -> Map<Si
 
   var laid = Map<Size, Standing>()
   for number, standing in waiting {
-    if standing.loads.all((channel, area) => area <= rooms[channel]) {
-      take_room(edit rooms, standing.loads)
-      laid[number] = standing
-    }
+    if room.take_if_fits(edit rooms, standing.loads) { laid[number] = standing }
   }
 
   waiting.retain((number, _) => not laid.has(number))
@@ -112,7 +109,7 @@ fn find_standing(board: Board, list: WireList, earlier: Earlier) -> List<Standin
   for wire in list.wires {
     route = standing_route(board, list, earlier, wire) else continue
     edit standing = groups[wire.group] else continue
-    for channel in route.channels { standing.loads.get_or_insert(channel, 0) += wire.area }
+    room.add_load(edit standing.loads, route.channels, wire.area)
     if standing.routes.get_or_insert(wire.leg, route) != route { groups[wire.group] = none }
   }
 
@@ -137,8 +134,4 @@ fn standing_route(board: Board, list: WireList, earlier: Earlier, wire: Wire) ->
 // Whether the routes can be set down, given room.
 fn Standing.is_usable(self, board: Board) -> Bool {
   not @routes.is_empty() and not planning.forms_loop(board, @loads)
-}
-
-fn take_room(edit rooms: List<Area>, loads: Loads) {
-  for channel, area in loads { rooms[channel] -= area }
 }

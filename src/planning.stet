@@ -2,7 +2,7 @@
 import graph
 import ./board { Board }
 import ./fill { Area }
-import ./reservations { Loads }
+import ./room { Loads }
 import ./search { Route }
 import ./wires { Group, Leg }
 
@@ -271,7 +271,7 @@ fn fit_legs(
   loop {
     attempt = lay_legs(board, group, rooms, too_tight, preference, fixed, heeds_limits)
     :fits(plan) = attempt else return attempt
-    if plan.loads.all((channel, area) => area <= rooms[channel]) { return attempt }
+    if room.fits(rooms, plan.loads) { return attempt }
 
     known_count = too_tight.size
     for channel, area in plan.loads {
@@ -346,7 +346,7 @@ fn Plan.loads_with(self, fixed: FixedRoutes, group: Group) -> Loads {
   var loads = @loads
   for position, route in fixed {
     if position < @routes.size { continue }
-    for channel in route.channels { loads.get_or_insert(channel, 0) += group.legs[position].area }
+    room.add_load(edit loads, route.channels, group.legs[position].area)
   }
 
   loads
@@ -357,8 +357,7 @@ fn Plan.loads_with(self, fixed: FixedRoutes, group: Group) -> Loads {
 fn own_route(board: Board, leg: Leg, rooms: [Area], loads: Loads) -> Route? {
   claim if result is some(route) { route.connects(board, leg.from, leg.to) }
 
-  var left = copy rooms
-  for channel, area in loads { left[channel] = max(left[channel] - area, 0) }
+  left = room.left_beside(rooms, loads)
   var costs = costs_for(board, leg.area, left)
   for channel, _ in loads {
     costs[channel] = costs[channel].map(length => Preference.shortest_path.shared_cost(length))
@@ -387,15 +386,7 @@ fn Plan.add(edit self, take route: Route, area: Area) {
       == ((old @loads).get(channel) else 0) + area * route.channels.count_of(channel)
   }
 
-  for done, step in route.channels {
-    invariant every channel: Size {
-      (@loads.get(channel) else 0)
-        == ((old @loads).get(channel) else 0) + area * route.channels[..done].count_of(channel)
-    }
-
-    @loads.get_or_insert(step, 0) += area
-  }
-
+  room.add_load(edit @loads, route.channels, area)
   @routes.push(route)
 }
 

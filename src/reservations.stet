@@ -2,9 +2,7 @@
 // holds all the locks that it needs at once, so that nobody sees half a route.
 import ./board { Board }
 import ./fill { Area, Fill }
-
-// The cross-section that a group needs in each channel that it uses.
-pub type Loads = Map<Size, Area>
+import ./room { Loads }
 
 // Other modules provide this with `empty_segments`, and use it through the functions below.
 pub port Segments {

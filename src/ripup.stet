@@ -2,6 +2,7 @@
 import ./board { Board }
 import ./fill { Area, Fill }
 import ./planning { Attempt, Plan }
+import ./room
 import ./search { Route }
 import ./wires { Group }
 
@@ -103,10 +104,7 @@ pub fn choose_victims(
 // The room that each channel would have if these groups were lifted off the board.
 fn rooms_without(fills: [Fill], lifted: [Candidate]) -> List<Area> {
   var rooms = fills.map(fill => fill.room())
-  for candidate in lifted {
-    for channel, area in candidate.plan.loads { rooms[channel] += area }
-  }
-
+  for candidate in lifted { room.give_back(edit rooms, candidate.plan.loads) }
   rooms
 }
 
@@ -114,14 +112,9 @@ fn rooms_without(fills: [Fill], lifted: [Candidate]) -> List<Area> {
 // the rest.
 fn in_the_way(plan: Plan, fills: [Fill], lifted: [Candidate]) -> List<Candidate> {
   var rooms = rooms_without(fills, lifted), victims = List<Candidate>()
-  for channel, area in plan.loads { rooms[channel] -= area }
+  room.take_for(edit rooms, plan.loads)
   for candidate in reverse lifted {
-    loads = candidate.plan.loads
-    if loads.all((channel, area) => area <= rooms[channel]) {
-      for channel, area in loads { rooms[channel] -= area }
-    } else {
-      victims.push(candidate)
-    }
+    if not room.take_if_fits(edit rooms, candidate.plan.loads) { victims.push(candidate) }
   }
 
   victims
