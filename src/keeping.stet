@@ -1,9 +1,11 @@
 // Decides which groups stay on their old routes, and plans their other wires. Nothing is claimed
 // here.
 import ./board { Board }
+import ./bundles
 import ./earlier { Earlier }
 import ./fill { Area }
-import ./planning { FixedRoutes, Plan }
+import ./planning
+import ./plans { FixedRoutes, Plan }
 import ./room { Loads }
 import ./search { Route }
 import ./wires { Group, Wire, WireList }
@@ -95,7 +97,7 @@ spec fn are_among(chosen: Map<Size, Standing>, groups: [Standing?]) -> Bool {
 fn find_standing(board: Board, list: WireList, earlier: Earlier) -> List<Standing?> {
   claim result.size == list.groups.size
   claim every number, group in list.groups {
-    if result[number] is some(standing) { planning.all_connect(standing.routes, board, group.legs) }
+    if result[number] is some(standing) { plans.all_connect(standing.routes, board, group.legs) }
   }
 
   claim every wire in list.wires {
@@ -133,5 +135,5 @@ fn standing_route(board: Board, list: WireList, earlier: Earlier, wire: Wire) ->
 
 // Whether the routes can be set down, given room.
 fn Standing.is_usable(self, board: Board) -> Bool {
-  not @routes.is_empty() and not planning.forms_loop(board, @loads)
+  not @routes.is_empty() and not bundles.forms_loop(board, @loads)
 }

@@ -1,63 +1,11 @@
 // Chooses a group's routes, given how much room each channel has. Nothing is claimed here.
-import graph
 import ./board { Board }
+import ./bundles
 import ./fill { Area }
+import ./plans { Attempt, Blocker, FixedRoutes, Plan, all_connect }
 import ./room { Loads }
 import ./search { Route }
 import ./wires { Group, Leg }
-
-// There's a route for each of the group's legs, in order. `too_tight` has the channels that the
-// group went around, with the room that it would have needed there.
-pub data Plan { routes: List<Route>, loads: Loads, too_tight: Loads }
-
-// Whether each leg has a route from its one end to its other.
-pub spec fn Plan.connects(self, board: Board, legs: [Leg]) -> Bool {
-  @routes.size == legs.size
-    and every i in 0..legs.size { @routes[i].connects(board, legs[i].from, legs[i].to) }
-}
-
-// Whether each channel's load is the sum of the legs that run in it, so that to claim the loads is
-// to claim every route whole.
-pub spec fn Plan.has_whole_loads(self, legs: [Leg]) -> Bool {
-  every channel: Size {
-    (@loads.get(channel) else 0) == area_in(channel, legs, @routes)
-  }
-}
-
-pub spec fn Plan.is_whole(self, board: Board, group: Group) -> Bool {
-  @connects(board, group.legs) and @has_whole_loads(group.legs)
-}
-
-pub spec fn Plan.is_within_limits(self, board: Board, legs: [Leg]) -> Bool {
-  @routes.size == legs.size
-    and every position, leg in legs { @routes[position].is_within(board, leg.limit) }
-}
-
-pub spec fn Plan.is_sound(self, board: Board, group: Group) -> Bool {
-  @is_whole(board, group) and @is_within_limits(board, group.legs)
-}
-
-spec fn Plan.has_room(self, rooms: [Area]) -> Bool {
-  every channel, area in @loads { channel < rooms.size and area <= rooms[channel] }
-}
-
-spec fn area_in(channel: Size, legs: [Leg], routes: [Route]) -> Int {
-  if legs.is_empty() or legs.size != routes.size { return 0 }
-  last = legs.size - 1
-  area_in(channel, legs[..last], routes[..last])
-    + legs[last].area * routes[last].channels.count_of(channel)
-}
-
-// A channel that was in a group's way, and the room that the group needed in it.
-pub data Blocker { channel: Size, needed: Area }
-
-pub type Reason = no_room | not_connected | too_long
-pub type Attempt = fits(Plan) | blocked(Reason, List<Blocker>)
-
-// Whether a plan, if there is one, routes and loads all of the group's legs, within their limits.
-pub spec fn Attempt.is_sound(self, board: Board, group: Group) -> Bool {
-  if self is :fits(plan) { plan.is_sound(board, group) }
-}
 
 pub fn plan_group(board: Board, group: Group, rooms: [Area]) -> Attempt {
   claim result.is_sound(board, group)
@@ -81,7 +29,7 @@ pub fn plan_group(board: Board, group: Group, rooms: [Area]) -> Attempt {
   as_listed = meet_limits(board, group, rooms, first)
   if as_listed is :blocked(_, _)
       and plan_by_limit(board, group, rooms) is some(plan)
-      and plan.can_replace(first, board, group) {
+      and can_replace(plan, first, board, group) {
     return :fits(plan)
   }
 
@@ -100,22 +48,22 @@ fn meet_limits(board: Board, group: Group, rooms: [Area], first: Plan) -> Attemp
   // The trunk stays out of the same channels, so that it doesn't move.
   if group.legs.size > 1 {
     on_trunk = fit_legs(board, group, rooms, :bundle, heeds_limits: true, avoided: first.too_tight)
-    if on_trunk is :fits(plan) and plan.can_replace(first, board, group) { return on_trunk }
+    if on_trunk is :fits(plan) and can_replace(plan, first, board, group) { return on_trunk }
 
     direct = fit_legs(board, group, rooms, :shortest_path, heeds_limits: true)
     if direct is :fits(plan)
         and plan.find_too_long(board, group) is none
-        and plan.is_one_bundle(board) {
+        and bundles.forms_one(board, plan.loads) {
       return direct
     }
 
     // The first leg that was too long may have found a way, and then it's not the one to blame.
     if on_trunk is :fits(plan) and plan.find_too_long(board, group) is some(position) {
-      return :blocked(:too_long, plan.shortest_path_blockers(board, group, rooms, position))
+      return :blocked(:too_long, shortest_path_blockers(plan, board, group, rooms, position))
     }
   }
 
-  :blocked(:too_long, first.shortest_path_blockers(board, group, rooms, overlong))
+  :blocked(:too_long, shortest_path_blockers(first, board, group, rooms, overlong))
 }
 
 // Plans a group as if its rows were in order of limit, so that the tightest sets the trunk.
@@ -155,34 +103,19 @@ fn first_layout(board: Board, group: Group, rooms: [Area]) -> Attempt {
   attempt = fit_legs(board, group, rooms, :bundle)
   if attempt is :fits(_) or group.legs.size == 1 { return attempt }
   direct = fit_legs(board, group, rooms, :shortest_path)
-  if direct is :fits(plan) and plan.is_one_bundle(board) { direct } else { attempt }
-}
-
-// Returns the position of the first leg whose route is longer than its limit.
-fn Plan.find_too_long(self, board: Board, group: Group) -> Size? {
-  claim if @routes.size == group.legs.size {
-    (result is none) == @is_within_limits(board, group.legs)
-  }
-
-  for position, leg in group.legs {
-    if @routes[position].is_too_long(board, leg.limit) { return position }
-  }
-
-  none
+  if direct is :fits(plan) and bundles.forms_one(board, plan.loads) { direct } else { attempt }
 }
 
 // Whether this layout is short enough, with no loop and in no more parts than the first one.
-fn Plan.can_replace(self, first: Plan, board: Board, group: Group) -> Bool {
-  @find_too_long(board, group) is none
-    and count_parts(board, @loads) is some(parts)
-    and count_parts(board, first.loads) is some(first_parts)
-    and parts <= first_parts
+fn can_replace(plan: Plan, first: Plan, board: Board, group: Group) -> Bool {
+  plan.find_too_long(board, group) is none
+    and bundles.holds_together_as_well(board, plan.loads, first.loads)
 }
 
 // Returns the channels of a leg's shortest path over the whole board that lack room for it, beside
 // the plan's other legs. There are none if that path is too long as well.
-fn Plan.shortest_path_blockers(
-  self,
+fn shortest_path_blockers(
+  plan: Plan,
   board: Board,
   group: Group,
   rooms: [Area],
@@ -194,27 +127,12 @@ fn Plan.shortest_path_blockers(
     else panic("the plan joins the leg's ends")
   if shortest.is_too_long(board, leg.limit) { return [] }
 
-  used = Set.of(@routes[position].channels)
+  used = Set.of(plan.routes[position].channels)
   shortest.channels.sorted().filter_map(channel => {
-    with_leg = (@loads.get(channel) else 0) + if used.has(channel) { 0 } else { leg.area }
-    needed = @too_tight.get(channel) else with_leg
+    with_leg = (plan.loads.get(channel) else 0) + if used.has(channel) { 0 } else { leg.area }
+    needed = plan.too_tight.get(channel) else with_leg
     if needed > rooms[channel] { Blocker { channel, needed } } else { none }
   })
-}
-
-// The routes that some of a group's legs already have and must keep, by each leg's position.
-pub type FixedRoutes = Map<Size, Route>
-
-pub spec fn all_connect(fixed: FixedRoutes, board: Board, legs: [Leg]) -> Bool {
-  every position, leg in legs {
-    if fixed.get(position) is some(route) { route.connects(board, leg.from, leg.to) }
-  }
-}
-
-pub spec fn Plan.keeps(self, fixed: FixedRoutes) -> Bool {
-  every position, route in @routes {
-    if fixed.get(position) is some(own) { route == own }
-  }
 }
 
 // Plans a group whose trunk is already laid. The fixed routes must form no loop.
@@ -235,7 +153,7 @@ pub fn plan_around(board: Board, group: Group, rooms: [Area], fixed: FixedRoutes
     heeds_limits: true,
     avoided: first.too_tight,
   ) else return none
-  if plan.can_replace(first, board, group) { plan } else { none }
+  if can_replace(plan, first, board, group) { plan } else { none }
 }
 
 // What a leg follows, once the earlier ones are laid.
@@ -332,7 +250,7 @@ fn lay_legs(
     }
 
     if heeds_limits and route.is_too_long(board, leg.limit) {
-      route = own_route(board, leg, rooms, plan.loads_with(fixed, group)) else route
+      route = own_route(board, leg, rooms, loads_with(plan, fixed, group)) else route
     }
 
     plan.add(route, leg.area)
@@ -342,10 +260,10 @@ fn lay_legs(
 }
 
 // Returns the loads of a plan that's being laid, together with the fixed routes that are to come.
-fn Plan.loads_with(self, fixed: FixedRoutes, group: Group) -> Loads {
-  var loads = @loads
+fn loads_with(plan: Plan, fixed: FixedRoutes, group: Group) -> Loads {
+  var loads = plan.loads
   for position, route in fixed {
-    if position < @routes.size { continue }
+    if position < plan.routes.size { continue }
     room.add_load(edit loads, route.channels, group.legs[position].area)
   }
 
@@ -377,41 +295,6 @@ fn shorten(board: Board, leg: Leg, rooms: [Area], take route: Route) -> Route {
     :found(shortest) if shortest.length(board) < route.length(board) => shortest
     else => route
   }
-}
-
-fn Plan.add(edit self, take route: Route, area: Area) {
-  claim @routes == old @routes + [route]
-  claim every channel: Size {
-    (@loads.get(channel) else 0)
-      == ((old @loads).get(channel) else 0) + area * route.channels.count_of(channel)
-  }
-
-  room.add_load(edit @loads, route.channels, area)
-  @routes.push(route)
-}
-
-// Whether the routes form no loop, and hang together by the pegs that they share. A route that has
-// no channels needn't touch the others.
-fn Plan.is_one_bundle(self, board: Board) -> Bool {
-  count_parts(board, @loads) is some(parts) and parts <= 1
-}
-
-// Returns how many separate bundles the loaded channels form, or none if they form a loop.
-fn count_parts(board: Board, loads: Loads) -> Size? {
-  var pegs = try join_pegs(board, loads)
-  Set.of(loads.map((channel, _) => pegs.find(board.channels[channel].from))).size
-}
-
-pub fn forms_loop(board: Board, loads: Loads) -> Bool { join_pegs(board, loads) is none }
-
-// Returns the sets of pegs that the loaded channels join, or none if those form a loop.
-fn join_pegs(board: Board, loads: Loads) -> graph.UnionFind? {
-  var pegs = graph.UnionFind.new()
-  for channel, _ in loads {
-    if not pegs.union(board.channels[channel].from, board.channels[channel].to) { return none }
-  }
-
-  pegs
 }
 
 // A channel costs its length if it has room for `area`, and is closed otherwise.

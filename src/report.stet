@@ -2,7 +2,7 @@
 import json { Json }
 import ./board { Board }
 import ./earlier { Earlier }
-import ./planning { Blocker, Reason }
+import ./plans { Blocker, Reason }
 import ./router { Layout }
 import ./wires { Wire, WireList }
 

@@ -1,7 +1,8 @@
 // Chooses which groups to rip up so that a blocked one can get through. Nothing is freed here.
 import ./board { Board }
 import ./fill { Area, Fill }
-import ./planning { Attempt, Plan }
+import ./planning
+import ./plans { Attempt, Plan }
 import ./room
 import ./search { Route }
 import ./wires { Group }

@@ -3,7 +3,8 @@ import cores
 import ./board { Board }
 import ./fill { Fill }
 import ./keeping { Staying }
-import ./planning { Attempt, Plan }
+import ./planning
+import ./plans { Attempt, Plan }
 import ./reservations
 import ./ripup
 import ./wires { Group, WireList }
