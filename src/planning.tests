@@ -1,3 +1,4 @@
+import ./room { Loads }
 import ./samples {
   GridCapacities, GridPeg, GridWire, GridWires, board_of, earlier_of, grid_of, grid_wires_of,
   least_length, wires_of, Slack,
@@ -229,7 +230,7 @@ test "a group only leaves its trunk if that's blocked, for shortest paths that f
 
     legs.push(Leg { from: wire.from, to: wire.to, area: wire.gauge })
     planned = plan_group(board, Group { legs }, rooms)
-    on_trunk = fit_legs(board, Group { legs }, rooms, :bundle)
+    on_trunk = Job { board, group: Group { legs }, rooms }.lay(:trunk)
     if on_trunk is :blocked(_, _) and form_one_bundle(board, Set.of(loads.keys())) {
       expect planned is :fits(plan) and plan.loads == loads
     } else {
@@ -249,7 +250,8 @@ test "a wire's own path is a shortest one, however nearly another is as short" (
   board = Board.parse(samples.placed_board_file(pegs, channels, []))
   legs = wires.map(wire => Leg { from: wire.from, to: wire.to, area: wire.gauge })
   rooms = board.channels.map(channel => channel.capacity)
-  :fits(plan) = fit_legs(board, Group { legs }, rooms, :shortest_path) else panic("there's room")
+  :fits(plan) =
+    Job { board, group: Group { legs }, rooms }.lay(:shortest_paths) else panic("there's room")
   for i, leg in legs {
     expect least_length(board, leg.from, leg.to, _ => true)
       == plan.routes[i].channels.sum(channel => Int(board.channels[channel].length))

@@ -5,9 +5,10 @@ import ./room { Loads }
 import ./search { Route }
 import ./wires { Group, Leg }
 
-// There's a route for each of the group's legs, in order. `too_tight` has the channels that the
-// group went around, with the room that it would have needed there.
-pub data Plan { routes: List<Route>, loads: Loads, too_tight: Loads }
+// There's a route for each of the group's legs, in order. `avoided` has the channels that the
+// group went around since they were too tight for it, with the room that it would have needed
+// there.
+pub data Plan { routes: List<Route>, loads: Loads, avoided: Loads }
 
 // Whether each leg has a route from its one end to its other.
 pub spec fn Plan.connects(self, board: Board, legs: [Leg]) -> Bool {
