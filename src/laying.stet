@@ -96,7 +96,7 @@ fn Job.lay_legs(self, kind: Try, avoided: Loads) -> Attempt {
       }))
     }
 
-    if kind.heeds_limits and route.is_too_long(@board, leg.limit) {
+    if kind.heeds_limits and route.is_too_long(@board, leg.limit()) {
       route = @own_route(leg, @loads_with_fixed(plan)) else route
     }
 
@@ -130,7 +130,7 @@ fn Job.own_route(self, leg: Leg, loads: Loads) -> Route? {
 
   :found(sharing) = search.cheapest_route(@board, leg.from, leg.to, costs) else return none
   route = shorten(@board, leg, left, sharing)
-  if route.is_too_long(@board, leg.limit) { none } else { route }
+  if route.is_too_long(@board, leg.limit()) { none } else { route }
 }
 
 // Returns a shortest route that has room for the leg, or the given one if that's as short.

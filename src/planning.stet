@@ -1,9 +1,11 @@
 // Chooses a group's routes, given how much room each channel has. Nothing is claimed here.
 import ./board { Board }
 import ./bundles
+import ./by_limit
 import ./fill { Area }
 import ./laying { Job }
 import ./plans { Attempt, Blocker, FixedRoutes, Plan, all_connect }
+import ./room
 import ./search
 import ./wires { Group }
 
@@ -69,29 +71,16 @@ fn meet_limits(board: Board, group: Group, rooms: [Area], first: Plan) -> Attemp
 
 // Plans a group as if its rows were in order of limit, so that the tightest sets the trunk.
 fn plan_by_limit(board: Board, group: Group, rooms: [Area]) -> Plan? {
-  claim if result is some(plan) { plan.is_sound(board, group) and plan.has_room(rooms) }
+  claim if result is some(plan) { plan.is_whole(board, group) and plan.has_room(rooms) }
 
-  order = group.order_by_limit()
-  sorted = Group { legs: order.map(position => group.legs[position].as_limited()) }
-  if sorted == group { return none }  // That has just been tried.
+  sorted = by_limit.sort(group)
+  if sorted.group == group { return none }  // That has just been tried.
 
-  :fits(first) = first_layout(board, sorted, rooms) else return none
-  :fits(plan) = meet_limits(board, sorted, rooms, first) else return none
-
-  // With every route fixed, this only puts them back in the group's own order.
-  var routes: FixedRoutes = Map()
-  for i, position in order {
-    invariant all_connect(routes, board, group.legs)
-
-    route = plan.routes[i]
-    routes[position] = if group.legs[position].limited_by.is_turned {
-      route.reversed()
-    } else {
-      route
-    }
-  }
-
-  plan_around(board, group, rooms, routes)
+  :fits(first) = first_layout(board, sorted.group, rooms) else return none
+  :fits(plan) = meet_limits(board, sorted.group, rooms, first) else return none
+  restored = sorted.restore(group, board, plan)
+  if not room.fits(rooms, restored.loads) { panic("the same routes take the same room") }
+  restored
 }
 
 // Plans a group as if its wires had no limits.
@@ -127,7 +116,7 @@ fn shortest_path_blockers(
   lengths = List<u32?>.filled_by(board.channels.size, channel => board.channels[channel].length)
   :found(shortest) = search.cheapest_route(board, leg.from, leg.to, lengths)
     else panic("the plan joins the leg's ends")
-  if shortest.is_too_long(board, leg.limit) { return [] }
+  if shortest.is_too_long(board, leg.limit()) { return [] }
 
   used = Set.of(plan.routes[position].channels)
   shortest.channels.sorted().filter_map(channel => {

@@ -3,7 +3,12 @@ import ./samples {
   GridCapacities, GridPeg, GridWire, GridWires, board_of, earlier_of, grid_of, grid_wires_of,
   least_length, wires_of, Slack,
 }
-import ./wires { Leg, WireList }
+import ./wires { Leg, Limit, WireList }
+
+// Legs that are limited like this tie as they're listed.
+fn limited(leg: Leg, longest: Limit?) -> Leg {
+  Leg { ..leg, tightest: longest.map(limit => wires.LimitedWire { limit, row: 0, from: leg.from }) }
+}
 
 // Plans the list's first group on the empty board.
 fn attempt(board: Board, rows: [Text]) -> Attempt {
@@ -202,7 +207,7 @@ test "a group is routed if its wires' shortest paths form one bundle that has ro
     if not form_one_bundle(board, bundle.union(path)) { continue }
     bundle.add_all(path)
     for channel in path { rooms[channel] += wire.gauge }
-    legs.push(Leg { from: wire.from, to: wire.to, area: wire.gauge })
+    legs.push(wire.leg())
   }
 
   expect plan_group(board, Group { legs }, rooms) is :fits(_)
@@ -210,7 +215,9 @@ test "a group is routed if its wires' shortest paths form one bundle that has ro
 
   // That holds with the tightest limits that those paths meet, on any of the wires.
   for i, edit leg in legs {
-    if spare[i] % 2 == 0 { leg.limit = samples.limit_of(board, leg.from, leg.to, 0) }
+    if spare[i] % 2 == 0 {
+      leg = limited(leg, samples.limit_of(board, leg.from, leg.to, 0))
+    }
   }
 
   expect plan_group(board, Group { legs }, rooms) is :fits(_)
@@ -228,7 +235,7 @@ test "a group only leaves its trunk if that's blocked, for shortest paths that f
       loads.get_or_insert(channel, 0) += wire.gauge
     }
 
-    legs.push(Leg { from: wire.from, to: wire.to, area: wire.gauge })
+    legs.push(wire.leg())
     planned = plan_group(board, Group { legs }, rooms)
     on_trunk = Job { board, group: Group { legs }, rooms }.lay(:trunk)
     if on_trunk is :blocked(_, _) and form_one_bundle(board, Set.of(loads.keys())) {
@@ -248,7 +255,7 @@ test "a wire's own path is a shortest one, however nearly another is as short" (
   channels = List.filled_by(8, peg => "p{peg} p{peg + 1} 99")
     + List.filled_by(5, peg => "p{peg} p{peg + 4} 99")
   board = Board.parse(samples.placed_board_file(pegs, channels, []))
-  legs = wires.map(wire => Leg { from: wire.from, to: wire.to, area: wire.gauge })
+  legs = wires.map(wire => wire.leg())
   rooms = board.channels.map(channel => channel.capacity)
   :fits(plan) =
     Job { board, group: Group { legs }, rooms }.lay(:shortest_paths) else panic("there's room")
@@ -332,7 +339,7 @@ test "one leg is routed just if a path with room is within its limit, or else it
   board = uneven_board()
   path = shortest_path(board, wire)
   limit = samples.limit_of(board, wire.from, wire.to, slack)
-  leg = Leg { from: wire.from, to: wire.to, area: wire.gauge, limit }
+  leg = limited(wire.leg(), limit)
   planned = plan_group(board, Group { legs: [leg] }, rooms.map(room => Area(room)))
   match least_length(board, wire.from, wire.to, channel => rooms[channel] >= wire.gauge) {
     none => expect planned is :blocked(:no_room, _)
@@ -456,10 +463,10 @@ test "limits only change a layout that passes one, and then make no loop and bre
   var legs = List<Leg>()
   for i, wire in wires {
     limit = slacks[i].map(slack => samples.limit_of(board, wire.from, wire.to, slack))
-    legs.push(Leg { from: wire.from, to: wire.to, area: wire.gauge, limit })
+    legs.push(limited(wire.leg(), limit))
     planned = plan_group(board, Group { legs }, rooms)
     unlimited =
-      plan_group(board, Group { legs: legs.map(leg => Leg { ..leg, limit: none }) }, rooms)
+      plan_group(board, Group { legs: legs.map(leg => Leg { ..leg, tightest: none }) }, rooms)
     if unlimited is :fits(first) and not meets_limits(board, first, legs) {
       expect_short_or_too_long(board, legs, rooms, first, planned)
     } else {
@@ -471,7 +478,7 @@ test "limits only change a layout that passes one, and then make no loop and bre
 fn meets_limits(board: Board, plan: Plan, legs: [Leg]) -> Bool {
   for i, leg in legs {
     length = plan.routes[i].channels.sum(channel => Int(board.channels[channel].length))
-    if length > (leg.limit else length) { return false }
+    if length > (leg.limit() else length) { return false }
   }
 
   true
@@ -498,12 +505,12 @@ fn expect_short_or_too_long(
 }
 
 // A wire of one group. Few limits are possible, so that they often tie.
-data LimitedWire { from: GridPeg, to: GridPeg, gauge: samples.SmallGauge, steps: Steps? }
+data SteppedWire { from: GridPeg, to: GridPeg, gauge: samples.SmallGauge, steps: Steps? }
 type Steps = Int where 1 <= it <= 5
 
-fn LimitedWire.limit(self) -> Int? { @steps.map(steps => steps * 10 + 5) }
+fn SteppedWire.limit(self) -> Int? { @steps.map(steps => steps * 10 + 5) }
 
-fn rows_of(board: Board, wires: [LimitedWire]) -> List<Text> {
+fn rows_of(board: Board, wires: [SteppedWire]) -> List<Text> {
   List.filled_by(wires.size, i => {
     (from, to) = (board.pegs[wires[i].from].name, board.pegs[wires[i].to].name)
     "w{i},{from},{to},{wires[i].gauge},g,{wires[i].limit().map(limit => "{limit}") else ""}"
@@ -517,14 +524,14 @@ fn parts_of(board: Board, plan: Plan) -> Int {
 
 test "a group isn't too long if it's routed with its rows in order of limit, in no more parts" (
   capacities: GridCapacities,
-  wires: [LimitedWire; 5],
+  wires: [SteppedWire; 5],
 ) {
   board = board_of(List.filled_by(14, i => "{samples.grid_channels[i]} {20 - 2 * capacities[i]}"))
   for count in 2..=5 {
     listed = wires[..count]
     if attempt(board, rows_of(board, listed)) is not :blocked(:too_long, _) { continue }
 
-    unlimited = listed.map(wire => LimitedWire { ..wire, steps: none })
+    unlimited = listed.map(wire => SteppedWire { ..wire, steps: none })
     :fits(first) = attempt(board, rows_of(board, unlimited)) else panic("some way has room")
     by_limit = listed.sorted_by(wire => wire.limit() else Int.max_value())
     other = attempt(board, rows_of(board, by_limit))
@@ -542,13 +549,13 @@ fn paths_of(list: WireList, plan: Plan) -> Map<Text, List<Size>> {
 
 test "a group that's too long as listed has its sorted list's very routes, or is blocked as it was" (
   capacities: GridCapacities,
-  wires: [LimitedWire; 4],
+  wires: [SteppedWire; 4],
   twin_steps: [Steps?; 4],
 ) {
   board = board_of(List.filled_by(14, i => "{samples.grid_channels[i]} {20 - 2 * capacities[i]}"))
   rooms = board.channels.map(channel => channel.capacity)
   twins = List.filled_by(4, i => {
-    LimitedWire { from: wires[3 - i].to, to: wires[3 - i].from, gauge: 1, steps: twin_steps[i] }
+    SteppedWire { from: wires[3 - i].to, to: wires[3 - i].from, gauge: 1, steps: twin_steps[i] }
   })
 
   all = copy wires[..] + twins

@@ -30,7 +30,7 @@ pub spec fn Plan.is_whole(self, board: Board, group: Group) -> Bool {
 
 pub spec fn Plan.is_within_limits(self, board: Board, legs: [Leg]) -> Bool {
   @routes.size == legs.size
-    and every position, leg in legs { @routes[position].is_within(board, leg.limit) }
+    and every position, leg in legs { @routes[position].is_within(board, leg.limit()) }
 }
 
 pub spec fn Plan.is_sound(self, board: Board, group: Group) -> Bool {
@@ -92,7 +92,7 @@ pub fn Plan.find_too_long(self, board: Board, group: Group) -> Size? {
   }
 
   for position, leg in group.legs {
-    if @routes[position].is_too_long(board, leg.limit) { return position }
+    if @routes[position].is_too_long(board, leg.limit()) { return position }
   }
 
   none

@@ -1,7 +1,7 @@
 // Boards, wire lists and earlier reports for the tests.
 import ./board { Board }
 import ./earlier { Earlier }
-import ./wires { Limit, WireList }
+import ./wires { Leg, Limit, WireList }
 
 // Returns a board file. Each channel is written as in "a0 b0 10", which joins those pegs and has a
 // capacity of 10. A peg's letter is its column and its digit is its row, and they're 10 mm apart.
@@ -96,6 +96,8 @@ pub type SmallGauge = Int where 1 <= it <= 4
 pub type SmallGroup = alone | red | blue
 pub data GridWire { from: GridPeg, to: GridPeg, gauge: SmallGauge, group: SmallGroup }
 pub type GridWires = List<GridWire> where it.size <= 8
+
+pub fn GridWire.leg(self) -> Leg { Leg { from: @from, to: @to, area: @gauge } }
 
 pub fn grid_wires_of(board: Board, wires: [GridWire]) -> WireList {
   wires_of(board, List.filled_by(wires.size, i => {

@@ -20,18 +20,14 @@ pub data Wire {
 }
 
 // All of a group's wires that join the same two pegs, either way round. They take one path, so
-// it has the least of their limits.
-pub data Leg {
-  from: Size,
-  to: Size,
-  area: Area,
-  limit: Limit? = none,
-  limited_by: LimitingWire = LimitingWire {},
-}
+// it has the least of their limits. `tightest` is the first wire that has that one, and is none if
+// no wire has a limit.
+pub data Leg { from: Size, to: Size, area: Area, tightest: LimitedWire? = none }
 
-// The first of a leg's wires that has its limit, if it has one. `is_turned` means that the wire is
-// listed from the leg's second end.
-pub data LimitingWire { row: Size = 0, is_turned: Bool = false }
+// A wire's limit, its place in the list, and the end that it's listed from.
+pub data LimitedWire { limit: Limit, row: Size, from: Size }
+
+pub fn Leg.limit(self) -> Limit? { @tightest?.limit }
 
 // Groups are what's routed and ripped up. A wire that names no group is one by itself.
 pub data Group { legs: List<Leg> }
@@ -43,7 +39,7 @@ pub type WireList { pub readonly wires: List<Wire> = [], pub readonly groups: Li
   // A leg's limit is no more than that of any of its wires.
   claim every wire in @wires {
     if wire.limit is some(own) {
-      @groups[wire.group].legs[wire.leg].limit is some(least) and least <= own
+      @groups[wire.group].legs[wire.leg].limit() is some(least) and least <= own
     }
   }
 
@@ -196,42 +192,25 @@ fn WireList.add_wire(
   limit: Limit?,
   group: Size,
 ) {
-  leg = @groups[group].add(from, to, area, limit, @wires.size)
+  limited = limit.map(own => LimitedWire { limit: own, row: @wires.size, from })
+  leg = @groups[group].add(Leg { from, to, area, tightest: limited })
   @wires.push(Wire { name, from, to, area, limit, group, leg })
 }
 
-// Adds a wire to the leg that has its ends, and returns that leg's position.
-fn Group.add(edit self, from: Size, to: Size, area: WireArea, limit: Limit?, row: Size) -> Size {
-  if @legs.find_where(leg => leg.joins(from, to)) is some(position) {
+// Merges one wire's leg into the leg that has its ends, if there is one, and returns its position.
+fn Group.add(edit self, single: Leg) -> Size {
+  if @legs.find_where(leg => leg.joins(single.from, single.to)) is some(position) {
     edit leg = @legs[position]
-    leg.area += area
-    if limit is some(own) and not (leg.limit is some(least) and least <= own) {
-      leg.limit = own
-      leg.limited_by = LimitingWire { row, is_turned: from != leg.from }
+    leg.area += single.area
+    if single.limit() is some(own) and not (leg.limit() is some(least) and least <= own) {
+      leg.tightest = single.tightest
     }
 
     return position
   }
 
-  limited_by = if limit is none { LimitingWire {} } else { LimitingWire { row } }
-  @legs.push(Leg { from, to, area, limit, limited_by })
+  @legs.push(single)
   @legs.size - 1
-}
-
-// Returns the legs' positions in the order that they'd have if the rows were sorted by limit: least
-// first, no limit last, and ties as they're listed.
-pub fn Group.order_by_limit(self) -> List<Size> {
-  List.filled_by(@legs.size, position => Size(position)).sorted_by(position => {
-    leg = @legs[position]
-    (leg.limit is none, leg.limit else 0, leg.limited_by.row)
-  })
-}
-
-// The leg as it would be if the wire that limits it were listed first. Which of its equally short
-// paths it takes can depend on the end that it starts from.
-pub fn Leg.as_limited(self) -> Leg {
-  if not @limited_by.is_turned { return self }
-  Leg { ..self, from: @to, to: @from, limited_by: LimitingWire { row: @limited_by.row } }
 }
 
 fn Leg.joins(self, a: Size, b: Size) -> Bool { (@from, @to) == (a, b) or (@from, @to) == (b, a) }

@@ -120,7 +120,7 @@ test "a leg has the least limit of its own wires" {
       + "u,a0,b0,1,g,\nv,a0,b0,1,g,30\nw,b0,a0,1,g,20\nx,a0,b0,1,g,40\ny,a0,b0,1,g,\nz,a0,c0,1,g,\n"
   )
 
-  expect list.groups[0].legs.map(leg => leg.limit) == [2000, none]
+  expect list.groups[0].legs.map(leg => leg.limit()) == [2000, none]
   expect list.wires.map(wire => wire.limit) == [none, 3000, 2000, 4000, none, none]
 }
 
@@ -337,12 +337,4 @@ test "any other name is matched with its invisible characters and its accents as
   ).wires.map(wire => wire.name) == ["w", "w\u{200b}", "\u{fc}", "u\u{308}"]
   expect complaint(header + "w,a0\u{200b},b0,1,\n").contains("no peg")
   expect complaint("group,wire,from,to,gauge\n,w,a0,b0,1\u{200b}").contains("no gauge")
-}
-
-test "by limit, a leg takes the place and the direction of the first row that has its limit" {
-  rows =
-    "t,a0,a0,1,g,\nu,a0,b0,1,g,\nv,b0,c0,1,g,20\nw,b0,a0,1,g,20\nx,c0,b0,1,g,20\ny,c0,c0,1,g,\n"
-  group = parse(limits_header + rows + "z,a0,c0,1,g,0\n").groups[0]
-  legs = group.order_by_limit().map(position => group.legs[position].as_limited())
-  expect legs.map(leg => (leg.from, leg.to)) == [(0, 2), (1, 2), (1, 0), (0, 0), (2, 2)]
 }
