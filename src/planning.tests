@@ -562,8 +562,9 @@ test "a group that's too long as listed has its sorted list's very routes, or is
   for count in 2..=8 {
     rows = rows_of(board, all[..count])
     list = wires_of(board, rows)
-    :fits(first) = first_layout(board, list.groups[0], rooms) else continue
-    as_listed = meet_limits(board, list.groups[0], rooms, first)
+    job = Job { board, group: list.groups[0], rooms }
+    :fits(first) = first_layout(job) else continue
+    as_listed = try_in_turn(job, may_reorder: false)
     order = List.filled_by(count, i => i).sorted_by(i => all[i].limit() else Int.max_value())
     sorted_rows = order.map(i => rows[i])
     if as_listed is :blocked(_, _)
