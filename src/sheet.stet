@@ -1,12 +1,59 @@
-// The wire list's text as people write it, with the slips that they can't see in a spreadsheet.
+// Reads the wire list's rows as people write them. It mends the slips that they can't see in a
+// spreadsheet, and refuses those that would lose a wire or its limit.
 import csv
 import unicode
 import ./board { InvalidInput }
 
-fn is_unseen(c: Char) -> Bool { c.is_space() or unicode.is_default_ignorable(c) }
+// The library refuses a name that has only plain spaces and tabs, since it can give the row's line.
+type WireName = Text where not it.bytes.all(byte => byte is ' ' | '\t'), "can't be blank"
+
+pub data Row {
+  wire: WireName,
+  from: Text,
+  to: Text,
+  gauge: Text,
+  group: Text,
+  max_length: Text = "",
+}
+
+Row is csv.Csv
+
+// Returns the rows with their cells cleaned, or refuses the list.
+pub fn read_rows(text: Str) -> List<Row> {
+  strict = trim_around_quotes(text)
+  {
+    refuse_swallowed_rows(strict)
+    headings = read_headings(strict)
+    refuse_near_miss(headings.names)
+    decode(with_headings(strict, headings)).map(row => row.cleaned())
+  } catch e {
+    fail match e {
+      InvalidInput(invalid) => invalid
+      else => InvalidInput { message: "{e}" }
+    }
+  }
+}
+
+fn decode(text: Str) -> List<Row> {
+  records = csv.RecordOptions { allow_missing: ["max_length"] }
+  csv.decode_with<Row>(text, csv.Options {}, records: records)
+}
+
+// This is the only place where a row's cells are cleaned.
+fn Row.cleaned(self) -> Row {
+  Row {
+    wire: WireName.of(unicode.trim(@wire))
+      else fail InvalidInput { message: "a wire's name can't be blank" },
+    from: unicode.trim(@from),
+    to: unicode.trim(@to),
+    gauge: unicode.trim(@gauge),
+    group: group_name(@group),
+    max_length: unicode.trim(@max_length),
+  }
+}
 
 // Returns the one spelling that stands for all those of a group's name that look the same.
-pub fn group_name(cell: Str) -> Text {
+fn group_name(cell: Str) -> Text {
   var visible = ""
   for c in cell.chars {
     if not unicode.is_default_ignorable(c) {
@@ -18,20 +65,7 @@ pub fn group_name(cell: Str) -> Text {
   unicode.nfc(visible.trim())
 }
 
-// Rewrites a list as strict CSV with nothing unseen around its headings, and each row on the line
-// where it was. `columns` has the headings that are read.
-pub fn tidy(text: Str, columns: [Text]) -> Text {
-  strict = trim_around_quotes(text)
-  {
-    refuse_swallowed_rows(strict)
-    with_plain_headings(strict, columns)
-  } catch e {
-    fail match e {
-      InvalidInput(invalid) => invalid
-      else => InvalidInput { message: "{e}" }
-    }
-  }
-}
+fn is_unseen(c: Char) -> Bool { c.is_space() or unicode.is_default_ignorable(c) }
 
 // Drops what's unseen around each quoted cell, and at the start, where a byte-order mark may be.
 // The library's option of this name only drops plain spaces and tabs.
@@ -66,22 +100,16 @@ fn refuse_swallowed_rows(text: Str) {
   }
 }
 
-fn with_plain_headings(text: Str, columns: [Text]) -> Text {
+// The first row's cells, with nothing unseen around them. An empty file has none.
+data Headings { names: List<Text> = [], row_number: Size = 1 }
+
+fn read_headings(text: Str) -> Headings {
   var reader = csv.reader(text, ',')
-  if not reader.next() { return text }
-  headings = reader.row.map(cell => Text(unicode.trim_where(cell, c => is_unseen(c))))
-  refuse_near_miss(headings)
-
-  // The library refuses a repeated heading unless it's empty, but an extra column is just ignored.
-  var changes = List<csv.Change>(), seen = Set<Text>()
-  for column, heading in headings {
-    is_wanted = seen.add(heading) or columns.has(heading)
-    changes.push(:set(reader.row_number, column, if is_wanted { heading } else { "" }))
+  if not reader.next() { return Headings {} }
+  Headings {
+    names: reader.row.map(cell => Text(unicode.trim_where(cell, c => is_unseen(c)))),
+    row_number: reader.row_number,
   }
-
-  // Blank lines stand in for any line breaks that were dropped.
-  changed = csv.with_changes(text, csv.Writer.for_programs(','), changes)
-  "\n".repeat(text.count("\n") - changed.count("\n")) + changed
 }
 
 // A list needn't have limits, so nothing else would show that their heading is wrong.
@@ -95,4 +123,19 @@ fn refuse_near_miss(headings: [Text]) {
       }
     }
   }
+}
+
+// Rewrites the list with these headings, and with each row on the line where it was.
+fn with_headings(text: Str, headings: Headings) -> Text {
+  // The library refuses a repeated heading unless it's empty, but an extra column is just ignored.
+  columns = csv.column_names<Row>()
+  var changes = List<csv.Change>(), seen = Set<Text>()
+  for column, name in headings.names {
+    is_wanted = seen.add(name) or columns.has(name)
+    changes.push(:set(headings.row_number, column, if is_wanted { name } else { "" }))
+  }
+
+  // Blank lines stand in for any line breaks that were dropped.
+  changed = csv.with_changes(text, csv.Writer.for_programs(','), changes)
+  "\n".repeat(text.count("\n") - changed.count("\n")) + changed
 }

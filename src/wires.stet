@@ -1,9 +1,7 @@
 // The wire list, and the groups that its wires form.
-import csv
-import unicode
-import ./board { Board, InvalidInput, Name, WireArea }
+import ./board { Board, InvalidInput, WireArea }
 import ./fill { Area }
-import ./sheet
+import ./sheet { Row }
 
 // The longest that a route may be, in hundredths of a millimetre.
 pub type Limit = Int where 0 <= it <= 100_000_000
@@ -66,30 +64,8 @@ spec fn area_of(wires: [Wire], group: Int, leg: Int) -> Int {
   wires.sum(wire => if wire.group == group and wire.leg == leg { wire.area } else { 0 })
 }
 
-data Row { wire: Name, from: Text, to: Text, gauge: Text, group: Text, max_length: Text = "" }
-Row is csv.Csv
-
 pub fn WireList.parse(text: Str, board: Board) -> WireList {
-  tidied = sheet.tidy(text, csv.column_names<Row>())
-  records = csv.RecordOptions { trim_cells: true, allow_missing: ["max_length"] }
-  rows = csv.decode_with<Row>(tidied, csv.Options {}, records: records) catch e {
-    fail InvalidInput { message: "{e}" }
-  }
-
-  WireList.of_rows(rows.map(row => row.trimmed()), board)
-}
-
-// `trim_cells` only drops plain spaces and tabs.
-fn Row.trimmed(self) -> Row {
-  Row {
-    wire: Name.of(unicode.trim(@wire))
-      else fail InvalidInput { message: "a wire's name can't be blank" },
-    from: unicode.trim(@from),
-    to: unicode.trim(@to),
-    gauge: unicode.trim(@gauge),
-    group: sheet.group_name(@group),
-    max_length: unicode.trim(@max_length),
-  }
+  WireList.of_rows(sheet.read_rows(text), board)
 }
 
 fn WireList.of_rows(rows: [Row], board: Board) -> WireList {
@@ -123,11 +99,11 @@ fn WireList.of_rows(rows: [Row], board: Board) -> WireList {
       }
     }
 
-    if not names.add(row.wire) { fail row.invalid("it's listed twice") }
-    from = board.find_peg(row.from) else fail row.invalid("the board has no peg {row.from}")
-    to = board.find_peg(row.to) else fail row.invalid("the board has no peg {row.to}")
-    area = board.gauges.get(row.gauge) else fail row.invalid("the board has no gauge {row.gauge}")
-    limit = row.limit()
+    if not names.add(row.wire) { fail invalid(row, "it's listed twice") }
+    from = board.find_peg(row.from) else fail invalid(row, "the board has no peg {row.from}")
+    to = board.find_peg(row.to) else fail invalid(row, "the board has no peg {row.to}")
+    area = board.gauges.get(row.gauge) else fail invalid(row, "the board has no gauge {row.gauge}")
+    limit = limit_of(row)
 
     group = group_numbers.get(row.group) else list.add_group()
     if not row.group.is_empty() { group_numbers[row.group] = group }
@@ -157,10 +133,11 @@ spec fn are_grouped_as(rows: [Row], wires: [Wire]) -> Bool {
   }
 }
 
-fn Row.limit(self) -> Limit? {
-  if @max_length.is_empty() { return none }
-  limit = parse_limit(@max_length) else fail @invalid(
-    "max_length {@max_length} isn't a number from 0 to 1000000 with at most two decimal places"
+fn limit_of(row: Row) -> Limit? {
+  if row.max_length.is_empty() { return none }
+  limit = parse_limit(row.max_length) else fail invalid(
+    row,
+    "max_length {row.max_length} isn't a number from 0 to 1000000 with at most two decimal places",
   )
 
   limit
@@ -174,8 +151,8 @@ fn parse_limit(text: Str) -> Limit? {
   Limit.of(try "{whole}{fraction.pad_end(2, '0')}".parse_digits(10))
 }
 
-fn Row.invalid(self, reason: LogLine) -> InvalidInput {
-  InvalidInput { message: "wire {@wire}: {reason}" }
+fn invalid(row: Row, reason: LogLine) -> InvalidInput {
+  InvalidInput { message: "wire {row.wire}: {reason}" }
 }
 
 fn WireList.add_group(edit self) -> Size {

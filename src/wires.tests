@@ -36,6 +36,11 @@ test "spaces of any kind around a cell are dropped" {
   expect complaint("{header}{space},a0,b0,1,\n").contains("can't be blank")
 }
 
+test "a wire's name that's blank is refused, with its line if it has only plain spaces and tabs" {
+  expect complaint("{header}{each("", " ", " \t")},a0,b0,1,\n").contains("be blank, on line 2")
+  expect complaint("{header} \u{a0},a0,b0,1,\n") == "a wire's name can't be blank"
+}
+
 test "a no-break space neither splits a group nor makes one" {
   expect parse(header + "w,a0,b0,1,can\nx,a0,b0,1,can\u{a0}\n").groups.size == 1
   expect parse(header + "w,a0,b0,1,\u{a0}\nx,a0,b0,1,\u{a0}\n").groups.size == 2
