@@ -37,7 +37,7 @@ fn Entry.name(self) -> Str {
 }
 
 // Whether the pegs join these ends, either way round, by a path.
-spec fn stands(names: [Text], board: Board, from: Int, to: Int) -> Bool {
+spec fn is_path_between(names: [Text], board: Board, from: Int, to: Int) -> Bool {
   is_path(names, board)
     and ((board.is_named(from, names[0]) and board.is_named(to, names[names.size - 1]))
       or (board.is_named(to, names[0]) and board.is_named(from, names[names.size - 1])))
@@ -53,10 +53,11 @@ spec fn is_path(names: [Text], board: Board) -> Bool {
     }
 }
 
-// Returns a wire's old route, turned to start at `from`, if it still stands between these pegs.
-pub fn Earlier.standing_route(self, board: Board, wire: Str, from: Size, to: Size) -> Route? {
+// Returns a wire's old route, turned to start at `from`, if it's still a path between these pegs.
+// To stand, it also has to be within the wire's limit, which keeping.stet tests.
+pub fn Earlier.route_between(self, board: Board, wire: Str, from: Size, to: Size) -> Route? {
   claim (result is not none)
-    == (@routes.get(wire) is some(names) and stands(names, board, from, to))
+    == (@routes.get(wire) is some(names) and is_path_between(names, board, from, to))
   claim if result is some(route) { route.connects(board, from, to) }
 
   // It runs by the very pegs that the report gave, one way round or the other.

@@ -49,13 +49,13 @@ fn square() -> Board {
   board_of(["a0 b0 0", "b1 b0 0", "b1 a1 0", "a0 a1 0", "b1 c1 0"])
 }
 
-test "a route stands either way round, and needn't be shortest" {
+test "an old route is found either way round, and needn't be shortest" {
   earlier = earlier_of([each("w a0 b0 b1 a1", "w a1 b1 b0 a0")])
-  expect earlier.standing_route(square(), "w", 0, 3)
+  expect earlier.route_between(square(), "w", 0, 3)
     == Route { pegs: [0, 1, 2, 3], channels: [0, 1, 2] }
 }
 
-test "a route doesn't stand with other ends, a missing peg or channel, or a peg that's repeated" {
+test "an old route isn't found with other ends, a missing peg or channel, or a peg that's repeated" {
   route = each(
     "w",
     "x a0 a1",
@@ -72,14 +72,14 @@ test "a route doesn't stand with other ends, a missing peg or channel, or a peg 
     "w a0 b0 b1 c1 b1 a1",
   )
 
-  expect earlier_of([route]).standing_route(square(), "w", 0, 3) is none
+  expect earlier_of([route]).route_between(square(), "w", 0, 3) is none
 }
 
-test "only a single peg stands for a wire whose two ends are the same" {
-  expect earlier_of(["w a0"]).standing_route(square(), "w", 0, 0)
+test "only a single peg is a route for a wire whose two ends are the same" {
+  expect earlier_of(["w a0"]).route_between(square(), "w", 0, 0)
     == Route { pegs: [0], channels: [] }
   expect earlier_of([each("w b0", "w a0 a0", "w a0 b0 b1 a1 a0")])
-      .standing_route(square(), "w", 0, 0)
+      .route_between(square(), "w", 0, 0)
     is none
-  expect Earlier { routes: Map.of_pairs([("w", [])]) }.standing_route(square(), "w", 0, 0) is none
+  expect Earlier { routes: Map.of_pairs([("w", [])]) }.route_between(square(), "w", 0, 0) is none
 }

@@ -118,18 +118,18 @@ fn find_standing(board: Board, list: WireList, earlier: Earlier) -> List<Standin
   groups
 }
 
-// A wire's standing route, turned the same way as its leg. That goes by the wire's own limit, which
-// may be more than the leg's.
+// Returns a wire's old route if it stands, turned the same way as its leg. It has to be within the
+// wire's own limit, which may be more than the leg's.
 fn standing_route(board: Board, list: WireList, earlier: Earlier, wire: Wire) -> Route? {
   claim list.groups.get(wire.group) is some(group)
     and group.legs.get(wire.leg) is some(own)
-    and match earlier.standing_route(board, wire.name, own.from, own.to) {
+    and match earlier.route_between(board, wire.name, own.from, own.to) {
       some(old_route) if old_route.is_within(board, wire.limit) => result == old_route
       else => result is none
     }
 
   leg = list.groups[wire.group].legs[wire.leg]
-  route = try earlier.standing_route(board, wire.name, leg.from, leg.to)
+  route = try earlier.route_between(board, wire.name, leg.from, leg.to)
   if route.is_too_long(board, wire.limit) { none } else { route }
 }
 

@@ -21,11 +21,11 @@ claim before Report.to_json(written) { audit.check(report: written) returned _ }
 claim before io.with_stdout(_) { audit.check returned _ }
 claim never uses Stdout except [io.with_stdout, cli.read, cli.report]  // cli prints the help.
 
-// A channel's fill only changes as part of a whole route, when a group is set down, routed or
-// ripped up.
+// A channel's fill only changes as part of a whole route, when a group that stays claims its
+// plan, or another is routed or ripped up.
 claim never uses Segments.add except [reservations.reserve]
 claim never uses Segments.remove except [reservations.release]
-claim never uses reservations.reserve except [router.set_down, router.route_group]
+claim never uses reservations.reserve except [router.reserve_staying, router.route_group]
 claim never uses reservations.release except [router.Layout.reroute]
 
 type Count = Int where it >= 1

@@ -271,7 +271,7 @@ fn routes_around(board: Board, rows: [Text], old_routes: [Text]) -> List<Text> {
   var fixed: FixedRoutes = Map()
   for wire in list.wires {
     fixed[wire.leg] =
-      earlier_of(old_routes).standing_route(board, wire.name, wire.from, wire.to) else continue
+      earlier_of(old_routes).route_between(board, wire.name, wire.from, wire.to) else continue
   }
 
   rooms = board.channels.map(channel => channel.capacity)

@@ -38,14 +38,7 @@ pub fn Report.of(board: Board, list: WireList, layout: Layout, earlier: Earlier?
     if result.wires[i] is :routed(routed) { runs_end_to_end(board, wire, routed.pegs) }
   }
 
-  // It's reported by the pegs that were planned for it.
-  claim every i, wire in list.wires {
-    if result.wires[i] is :routed(routed) and layout.attempts[wire.group] is :fits(plan) {
-      plan.routes[wire.leg].runs_by(board, routed.pegs)
-    }
-  }
-
-  // No wire is reported on a route that's longer than its own limit.
+  // It's reported by the pegs that were planned for it, and that route is within its own limit.
   claim every i, wire in list.wires {
     if result.wires[i] is :routed(routed) {
       layout.attempts[wire.group] is :fits(plan)

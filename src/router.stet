@@ -37,7 +37,10 @@ pub fn route_all(
   claim are_sound(result.attempts, board, list.groups)
 
   // A group that stays claims just its own plan, is never ripped up, and ends with that plan.
-  claim before set_down(number, plan) { staying.get(number) is some(own) and identical(own, plan) }
+  claim before reserve_staying(number, plan) {
+    staying.get(number) is some(own) and identical(own, plan)
+  }
+
   claim before reservations.release(owner, _) { not staying.has(owner) }
   claim are_kept(result.attempts, staying)
 
@@ -48,7 +51,7 @@ pub fn route_all(
       _rest.has(kept) or (attempts.get(kept) is some(:fits(laid)) and identical(laid, own))
     }
 
-    set_down(number, plan)
+    reserve_staying(number, plan)
     attempts[number] = :fits(plan)
   }
 
@@ -70,7 +73,7 @@ pub fn route_all(
     invariant are_kept(layout.attempts, staying) and are_kept(best.attempts, staying)
 
     blocked = waiting.filter(number => layout.attempts[number] is :blocked(_, _))
-    victims = choose_victims(board, list.groups, layout, blocked, staying)
+    victims = gather_victims(board, list.groups, layout, blocked, staying)
     if victims.is_empty() { break }
     layout.reroute(board, list.groups, blocked, victims)
     waiting = blocked + victims
@@ -80,7 +83,7 @@ pub fn route_all(
   best
 }
 
-fn set_down(number: Size, plan: Plan) {
+fn reserve_staying(number: Size, plan: Plan) {
   claim any reservations.reserve(owner, loads) returned is_claimed {
     is_claimed and owner == number and identical(loads, plan.loads)
   }
@@ -92,8 +95,9 @@ fn Layout.routed_count(self, list: WireList) -> Int {
   list.wires.count(wire => @attempts[wire.group] is :fits(_))
 }
 
-// Two blocked groups may count on the same victim's room. One of them then waits for a later round.
-fn choose_victims(
+// Returns the groups to rip up in this round, for all the blocked ones together. Two blocked groups
+// may count on the same victim's room. One of them then waits for a later round.
+fn gather_victims(
   board: Board,
   groups: [Group],
   layout: Layout,
