@@ -23,6 +23,9 @@ pub spec fn are_sound(staying: Staying, board: Board, groups: [Group]) -> Bool {
 // A group's standing routes, and the room that just those wires take.
 data Standing { routes: FixedRoutes = Map(), loads: Loads = Map() }
 
+// By each group's number, and in the list's order.
+type StandingByGroup = Map<Size, Standing>
+
 pub fn plan_staying(board: Board, list: WireList, earlier: Earlier) -> Staying {
   claim are_sound(result, board, list.groups)
 
@@ -34,24 +37,19 @@ pub fn plan_staying(board: Board, list: WireList, earlier: Earlier) -> Staying {
     }
   }
 
-  groups = find_standing(board, list, earlier)
-  var waiting = Map<Size, Standing>()
-  for number, found in groups {
-    invariant are_among(waiting, groups)
-
-    if found is some(standing) and standing.is_usable(board) { waiting[number] = standing }
-  }
+  var waiting = find_usable(board, list, earlier)
+  spec usable = waiting
+  var rooms = room.of_empty_board(board), staying: Staying = Map()
 
   // A group that's taken up leaves its room, so those that lacked room get another turn.
-  var rooms = room.of_empty_board(board), staying: Staying = Map()
   loop {
-    invariant are_among(waiting, groups) and keep_their_routes(staying, groups)
+    invariant are_among(waiting, usable) and keep_their_routes(staying, usable)
 
     // No group gets its other wires until all are set down, or those could push out an old route.
     laid = set_down(edit waiting, edit rooms)
-    prove are_among(laid, groups)
+    prove are_among(laid, usable)
     for number, standing in laid {
-      invariant keep_their_routes(staying, groups)
+      invariant keep_their_routes(staying, usable)
 
       room.give_back(edit rooms, standing.loads)
       plan = planning.plan_around(board, list.groups[number], rooms, standing.routes) else continue
@@ -63,11 +61,12 @@ pub fn plan_staying(board: Board, list: WireList, earlier: Earlier) -> Staying {
   }
 }
 
-// Takes room for each waiting group that fits, in order, and returns those. The rest go on waiting.
-fn set_down(edit waiting: Map<Size, Standing>, edit rooms: List<Area>) -> Map<Size, Standing> {
-  claim are_from(result, old waiting) and are_from(waiting, old waiting)
+// Counts off the room of each waiting group that fits, in order, and returns those. The rest go on
+// waiting.
+fn set_down(edit waiting: StandingByGroup, edit rooms: List<Area>) -> StandingByGroup {
+  claim are_among(result, old waiting) and are_among(waiting, old waiting)
 
-  var laid = Map<Size, Standing>()
+  var laid: StandingByGroup = Map()
   for number, standing in waiting {
     if room.take_if_fits(edit rooms, standing.loads) { laid[number] = standing }
   }
@@ -76,46 +75,62 @@ fn set_down(edit waiting: Map<Size, Standing>, edit rooms: List<Area>) -> Map<Si
   laid
 }
 
-spec fn are_from(part: Map<Size, Standing>, whole: Map<Size, Standing>) -> Bool {
+spec fn are_among(part: StandingByGroup, whole: StandingByGroup) -> Bool {
   every number, standing in part { whole.get(number) is some(own) and identical(own, standing) }
 }
 
-spec fn keep_their_routes(staying: Staying, groups: [Standing?]) -> Bool {
-  every number, plan in staying {
-    groups.get(number) is some(some(own)) and plan.keeps(own.routes)
-  }
+spec fn keep_their_routes(staying: Staying, usable: StandingByGroup) -> Bool {
+  every number, plan in staying { usable.get(number) is some(own) and plan.keeps(own.routes) }
 }
 
-spec fn are_among(chosen: Map<Size, Standing>, groups: [Standing?]) -> Bool {
-  every number, standing in chosen {
-    groups.get(number) is some(some(own)) and identical(own, standing)
-  }
-}
-
-// Returns each group's standing routes, or none if two of them join the same pegs by different
-// ways. That's a loop, and a leg can only have one route.
-fn find_standing(board: Board, list: WireList, earlier: Earlier) -> List<Standing?> {
-  claim result.size == list.groups.size
-  claim every number, group in list.groups {
-    if result[number] is some(standing) { plans.all_connect(standing.routes, board, group.legs) }
+// Returns the standing routes of each group that can be set down, given room. That's if it has any,
+// and they form no loop.
+fn find_usable(board: Board, list: WireList, earlier: Earlier) -> StandingByGroup {
+  claim every number, standing in result {
+    list.groups.get(number) is some(group) and plans.all_connect(standing.routes, board, group.legs)
   }
 
   claim every wire in list.wires {
-    if result[wire.group] is some(standing)
+    if result.get(wire.group) is some(standing)
         and standing_route(board, list, earlier, wire) is some(route) {
       standing.routes.get(wire.leg) == route
     }
   }
 
-  var groups = List<Standing?>.filled(list.groups.size, Standing {})
-  for wire in list.wires {
+  var standings = List<Standing?>.filled(list.groups.size, Standing {})
+  for done, wire in list.wires {
+    invariant standings.size == list.groups.size
+    invariant every number, group in list.groups {
+      if standings[number] is some(standing) {
+        plans.all_connect(standing.routes, board, group.legs)
+      }
+    }
+
+    invariant every seen in list.wires[..done] {
+      if standings[seen.group] is some(standing)
+          and standing_route(board, list, earlier, seen) is some(route) {
+        standing.routes.get(seen.leg) == route
+      }
+    }
+
     route = standing_route(board, list, earlier, wire) else continue
-    edit standing = groups[wire.group] else continue
+    edit standing = standings[wire.group] else continue
     room.add_load(edit standing.loads, route.channels, wire.area)
-    if standing.routes.get_or_insert(wire.leg, route) != route { groups[wire.group] = none }
+
+    // Two ways between the same pegs are a loop, and a leg can only have one route.
+    if standing.routes.get_or_insert(wire.leg, route) != route { standings[wire.group] = none }
   }
 
-  groups
+  var usable: StandingByGroup = Map()
+  for number, found in standings {
+    invariant every chosen, standing in usable {
+      standings.get(chosen) is some(some(own)) and identical(own, standing)
+    }
+
+    if found is some(standing) and standing.is_usable(board) { usable[number] = standing }
+  }
+
+  usable
 }
 
 // Returns a wire's old route if it stands, turned the same way as its leg. It has to be within the
@@ -133,7 +148,6 @@ fn standing_route(board: Board, list: WireList, earlier: Earlier, wire: Wire) ->
   if route.is_too_long(board, wire.limit) { none } else { route }
 }
 
-// Whether the routes can be set down, given room.
 fn Standing.is_usable(self, board: Board) -> Bool {
   not @routes.is_empty() and not bundles.forms_loop(board, @loads)
 }
