@@ -35,11 +35,7 @@ pub type WireList { pub readonly wires: List<Wire> = [], pub readonly groups: Li
   claim every wire in @wires { has_leg_for(@groups, wire) }
 
   // A leg's limit is no more than that of any of its wires.
-  claim every wire in @wires {
-    if wire.limit is some(own) {
-      @groups[wire.group].legs[wire.leg].limit() is some(least) and least <= own
-    }
-  }
+  claim every wire in @wires { @groups[wire.group].legs[wire.leg].is_limited_to(wire.limit) }
 
   // A group's wires that have the same ends share one leg.
   claim every group in @groups {
@@ -58,6 +54,10 @@ pub spec fn has_leg_for(groups: [Group], wire: Wire) -> Bool {
     and group.legs.get(wire.leg) is some(leg)
     and ((leg.from == wire.from and leg.to == wire.to)
       or (leg.from == wire.to and leg.to == wire.from))
+}
+
+spec fn Leg.is_limited_to(self, limit: Limit?) -> Bool {
+  if limit is some(own) { @tightest is some(least) and least.limit <= own }
 }
 
 spec fn area_of(wires: [Wire], group: Int, leg: Int) -> Int {
@@ -169,6 +169,10 @@ fn WireList.add_wire(
   limit: Limit?,
   group: Size,
 ) {
+  claim @groups.size == old @groups.size
+  claim @wires.last() is some(added)
+    and @wires == old @wires + [Wire { name, from, to, area, limit, group, leg: added.leg }]
+
   limited = limit.map(own => LimitedWire { limit: own, row: @wires.size, from })
   leg = @groups[group].add(Leg { from, to, area, tightest: limited })
   @wires.push(Wire { name, from, to, area, limit, group, leg })
