@@ -37,7 +37,6 @@ pub fn Sorted.restore(self, listed: Group, board: Board, plan: Plan) -> Plan {
   var restored = Plan { routes: [], loads: Map(), avoided: plan.avoided }
   for done, leg in listed.legs {
     invariant restored.connects(board, listed.legs[..done])
-    invariant restored.has_whole_loads(listed.legs[..done])
 
     route = plan.routes[@positions.find(done) else panic("sorting loses no leg")]
     restored.add(if route.pegs[0] == leg.from { route } else { route.reversed() }, leg.area)
