@@ -1,9 +1,5 @@
+import ./measures { complaint }
 import ./samples { board_of, earlier_of, report_file }
-
-fn complaint(text: Str) -> Text {
-  _ = Earlier.parse(text) catch e { return e.message.unquoted() }
-  "no complaint"
-}
 
 fn routes_in(text: Str) -> List<Text> {
   Earlier.parse(text).routes.map((name, pegs) => "{name}: {pegs.join(" ")}")
@@ -28,19 +24,19 @@ test "nothing else is read, and the fields may come in any order" {
 
 test "a wire can't be named twice, whether or not it was routed" {
   routes: List<Text> = [each("w a0", "w"), "x a0", each("w a0", "w")]
-  expect complaint(report_file(routes)) == "wire w: it's listed twice"
+  expect complaint(Earlier.parse, report_file(routes)) == "wire w: it's listed twice"
 }
 
 test "a report of another form is refused, with the place that's wrong" {
   good = report_file(["v", "w a0 b0"])
-  expect complaint(each("\{}", `{"wires":null}`, `{"wires":{}}`)).contains("wires")
-  expect complaint(good.replace(`"routed"`, `"laid"`)).contains("wires[1]")
-  expect complaint(good.replace(`"status":"routed",`, "")).contains("status")
-  expect complaint(good.replace(`,"wire":"v"`, "")).contains("wires[0].wire")
-  expect complaint(good.replace(`"w"`, "7")).contains("wires[1].wire")
-  expect complaint(good.replace(`"pegs"`, `"pins"`)).contains("wires[1].pegs")
-  expect complaint(good.replace(`["a0","b0"]`, "null")).contains("wires[1].pegs")
-  expect complaint(good.replace(`"b0"`, "7")).contains("wires[1].pegs[1]")
+  expect complaint(Earlier.parse, each("\{}", `{"wires":null}`, `{"wires":{}}`)).contains("wires")
+  expect complaint(Earlier.parse, good.replace(`"routed"`, `"laid"`)).contains("wires[1]")
+  expect complaint(Earlier.parse, good.replace(`"status":"routed",`, "")).contains("status")
+  expect complaint(Earlier.parse, good.replace(`,"wire":"v"`, "")).contains("wires[0].wire")
+  expect complaint(Earlier.parse, good.replace(`"w"`, "7")).contains("wires[1].wire")
+  expect complaint(Earlier.parse, good.replace(`"pegs"`, `"pins"`)).contains("wires[1].pegs")
+  expect complaint(Earlier.parse, good.replace(`["a0","b0"]`, "null")).contains("wires[1].pegs")
+  expect complaint(Earlier.parse, good.replace(`"b0"`, "7")).contains("wires[1].pegs[1]")
   expect Earlier.parse(each("", "[]", "[[]]", good[..20], good + "x")) fails InvalidInput { .. }
 }
 

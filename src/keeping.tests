@@ -1,5 +1,6 @@
 import ./audit
 import ./board { Millimetres }
+import ./measures { has_loop, length_of, part_count, route_text }
 import ./report { Report }
 import ./reservations { Segments }
 import ./router
@@ -12,7 +13,7 @@ fn kept(board: Board, rows: [Text], old_routes: [Text]) -> List<Text> {
   staying = plan_staying(board, list, earlier_of(old_routes))
   list.wires.filter_map(wire => {
     route = (try staying.get(wire.group)).routes[wire.leg]
-    "{wire.name} {route.pegs.map(peg => board.pegs[peg].name).join(" ")}"
+    "{wire.name} {route_text(board, route)}"
   })
 }
 
@@ -233,22 +234,7 @@ fn Revision.bundle(self, laid: Laid, group: Size) -> List<Size> {
     .flatten()
 }
 
-fn Revision.has_loop(self, bundle: [Size]) -> Bool {
-  bundle.any(cut => {
-    ends = @board.channels[cut]
-    samples.least_length(@board, ends.from, ends.to, c => c != cut and bundle.has(c)) is not none
-  })
-}
-
-// How many separate bundles these channels form, if they form no loop.
-fn Revision.part_count(self, bundle: [Size]) -> Int {
-  pegs = Set.of(bundle.flat_map(c => copy [@board.channels[c].from, @board.channels[c].to][..]))
-  pegs.size - Set.of(bundle).size
-}
-
-fn Revision.length(self, pegs: Pegs) -> Int {
-  channels_along(@board, pegs).sum(channel => Int(@board.channels[channel].length))
-}
+fn Revision.length(self, pegs: Pegs) -> Int { length_of(@board, channels_along(@board, pegs)) }
 
 fn Revision.allows(self, wire: Wire, pegs: Pegs) -> Bool {
   @length(pegs) <= (wire.limit else return true)
@@ -272,7 +258,7 @@ fn Revision.set_down(self, laid: Laid, group: Size) -> Laid? {
     if wire.group == group and @standing_path(wire) is some(path) { tried[i] = path }
   }
 
-  fits = @overfilled(tried).is_empty() and not @has_loop(@bundle(tried, group))
+  fits = @overfilled(tried).is_empty() and not has_loop(@board, @bundle(tried, group))
   if fits and tried.size > laid.size { tried } else { none }
 }
 
@@ -307,7 +293,8 @@ fn Revision.within_limits(self, laid: Laid, group: Size) -> Laid? {
 
   (second, _) = try @with_other_wires(laid, group, avoided, may_leave: true)
   bundle = @bundle(second, group)
-  is_whole = not @has_loop(bundle) and @part_count(bundle) <= @part_count(@bundle(first, group))
+  is_whole = not has_loop(@board, bundle)
+    and part_count(@board, bundle) <= part_count(@board, @bundle(first, group))
   if is_whole and @is_short(second) { second } else { none }
 }
 
@@ -355,8 +342,7 @@ fn Revision.with_other_wires(
     })
 
     way = try open_paths.min_by(path => {
-      channels_along(@board, path)
-        .sum(c => if bundle.has(c) { 0 } else { Int(@board.channels[c].length) })
+      length_of(@board, channels_along(@board, path).filter(c => not bundle.has(c)))
     })
 
     short_paths = paths.filter(path => @twins(wire).all(twin => @allows(@list.wires[twin], path)))
@@ -449,7 +435,7 @@ fn Revision.unchanged(self, group: Size) -> Laid? {
     if wire.group == group { laid[i] = try @standing_path(wire) }
   }
 
-  if @has_loop(@bundle(laid, group)) { none } else { laid }
+  if has_loop(@board, @bundle(laid, group)) { none } else { laid }
 }
 
 test "a group stays if all its old routes stand, form no loop and fit beside those that stay" (

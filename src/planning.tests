@@ -1,7 +1,8 @@
+import ./measures { has_loop, least_length, length_of, part_count, route_text }
 import ./room { Loads }
 import ./samples {
   GridCapacities, GridPeg, GridWire, GridWires, board_of, earlier_of, grid_of, grid_wires_of,
-  least_length, wires_of, Slack,
+  wires_of, Slack,
 }
 import ./wires { Leg, Limit, WireList }
 
@@ -21,7 +22,7 @@ fn attempt(board: Board, rows: [Text]) -> Attempt {
 
 fn routes(board: Board, rows: [Text]) -> List<Text> {
   :fits(plan) = attempt(board, rows) else return []
-  plan.routes.map(route => route.pegs.map(peg => board.pegs[peg].name).join(" "))
+  plan.routes.map(route => route_text(board, route))
 }
 
 test "a pair goes around a channel that only one of them would fit in" {
@@ -118,7 +119,7 @@ test "one leg takes a shortest path that has room, if there's any" (
   least = least_length(board, from, to, channel => rooms[channel] >= 3)
   group = Group { legs: [Leg { from, to, area: 3 }] }
   match plan_group(board, group, board.channels.map(channel => channel.capacity)) {
-    :fits(plan) => expect least == plan.routes[0].channels.sum(c => Int(board.channels[c].length))
+    :fits(plan) => expect least == length_of(board, plan.routes[0].channels)
     :blocked(_, _) => expect least is none
   }
 }
@@ -130,10 +131,7 @@ test "a group's channels form no loop, and its blockers lack room" (
   board = grid_of(rooms)
   for group in grid_wires_of(board, wires).groups {
     match plan_group(board, group, board.channels.map(channel => channel.capacity)) {
-      :fits(plan) => for cut, _ in plan.loads {
-        ends = board.channels[cut]
-        expect least_length(board, ends.from, ends.to, c => c != cut and plan.loads.has(c)) is none
-      }
+      :fits(plan) => expect not has_loop(board, plan.loads.keys())
       :blocked(reason, blockers) => {
         expect reason is :no_room and blockers.size > 0
         expect blockers.all(blocker => blocker.needed > rooms[blocker.channel])
@@ -173,27 +171,12 @@ fn shortest_path(board: Board, wire: GridWire) -> List<Size> {
     least_length(board, wire.from, wire.to, other => other != channel) != least
   })
 
-  expect least == path.sum(channel => Int(board.channels[channel].length))
+  expect least == length_of(board, path)
   path
 }
 
-fn has_loop(board: Board, channels: Set<Size>) -> Bool {
-  channels.any(cut => {
-    ends = board.channels[cut]
-    least_length(board, ends.from, ends.to, c => c != cut and channels.has(c)) is not none
-  })
-}
-
-// Whether the channels lead from each of their pegs to all the others.
-fn hang_together(board: Board, channels: Set<Size>) -> Bool {
-  start = board.channels[channels.keys().first() else return true].from
-  channels.all(channel => {
-    least_length(board, start, board.channels[channel].from, c => channels.has(c)) is not none
-  })
-}
-
-fn form_one_bundle(board: Board, channels: Set<Size>) -> Bool {
-  hang_together(board, channels) and not has_loop(board, channels)
+fn form_one_bundle(board: Board, channels: [Size]) -> Bool {
+  part_count(board, channels) <= 1 and not has_loop(board, channels)
 }
 
 test "a group is routed if its wires' shortest paths form one bundle that has room" (
@@ -204,7 +187,7 @@ test "a group is routed if its wires' shortest paths form one bundle that has ro
   var rooms = spare.map(room => Area(room / 3)), bundle = Set<Size>(), legs = List<Leg>()
   for wire in wires {
     path = Set.of(shortest_path(board, wire))
-    if not form_one_bundle(board, bundle.union(path)) { continue }
+    if not form_one_bundle(board, bundle.union(path).keys()) { continue }
     bundle.add_all(path)
     for channel in path { rooms[channel] += wire.gauge }
     legs.push(wire.leg())
@@ -238,7 +221,7 @@ test "a group only leaves its trunk if that's blocked, for shortest paths that f
     legs.push(wire.leg())
     planned = plan_group(board, Group { legs }, rooms)
     on_trunk = Job { board, group: Group { legs }, rooms }.lay(:trunk)
-    if on_trunk is :blocked(_, _) and form_one_bundle(board, Set.of(loads.keys())) {
+    if on_trunk is :blocked(_, _) and form_one_bundle(board, loads.keys()) {
       expect planned is :fits(plan) and plan.loads == loads
     } else {
       expect planned == on_trunk
@@ -261,7 +244,7 @@ test "a wire's own path is a shortest one, however nearly another is as short" (
     Job { board, group: Group { legs }, rooms }.lay(:shortest_paths) else panic("there's room")
   for i, leg in legs {
     expect least_length(board, leg.from, leg.to, _ => true)
-      == plan.routes[i].channels.sum(channel => Int(board.channels[channel].length))
+      == length_of(board, plan.routes[i].channels)
   }
 }
 
@@ -276,7 +259,7 @@ fn routes_around(board: Board, rows: [Text], old_routes: [Text]) -> List<Text> {
 
   rooms = board.channels.map(channel => channel.capacity)
   plan = plan_around(board, list.groups[0], rooms, fixed) else return []
-  plan.routes.map(route => route.pegs.map(peg => board.pegs[peg].name).join(" "))
+  plan.routes.map(route => route_text(board, route))
 }
 
 test "a fixed route is the trunk, even for a wire that's listed before it" {
@@ -477,7 +460,7 @@ test "limits only change a layout that passes one, and then make no loop and bre
 
 fn meets_limits(board: Board, plan: Plan, legs: [Leg]) -> Bool {
   for i, leg in legs {
-    length = plan.routes[i].channels.sum(channel => Int(board.channels[channel].length))
+    length = length_of(board, plan.routes[i].channels)
     if length > (leg.limit() else length) { return false }
   }
 
@@ -493,9 +476,8 @@ fn expect_short_or_too_long(
 ) {
   match planned {
     :fits(plan) => {
-      channels = Set.of(plan.loads.keys())
-      expect meets_limits(board, plan, legs) and not has_loop(board, channels)
-      expect hang_together(board, channels) or not hang_together(board, Set.of(first.loads.keys()))
+      expect meets_limits(board, plan, legs) and not has_loop(board, plan.loads.keys())
+      expect parts_of(board, plan) <= 1 or parts_of(board, first) > 1
     }
     :blocked(reason, blockers) => {
       expect reason is :too_long and blockers.map(blocker => blocker.channel).is_sorted()
@@ -518,8 +500,7 @@ fn rows_of(board: Board, wires: [SteppedWire]) -> List<Text> {
 }
 
 fn parts_of(board: Board, plan: Plan) -> Int {
-  pegs = plan.routes.filter(route => route.pegs.size > 1).flat_map(route => route.pegs)
-  Set.of(pegs).size - plan.loads.size
+  part_count(board, plan.routes.flat_map(route => route.channels))
 }
 
 test "a group isn't too long if it's routed with its rows in order of limit, in no more parts" (

@@ -1,3 +1,4 @@
+import ./measures { least_length }
 import ./samples { GridCapacities, GridWires, board_of, grid_of, grid_wires_of, wires_of }
 
 // Lays the groups one after another, and returns the attempts and the fills.
@@ -93,7 +94,7 @@ test "ripping up the victims lets a blocked leg through" (
     rooms = fills.map(fill => Area(fill.room() + victims.sum(victim => fill.share_of(victim))))
     leg = group.legs[0]
     expect (planning.plan_group(board, group, rooms) is :fits(_))
-      == (samples.least_length(board, leg.from, leg.to, c => capacities[c] >= leg.area) is not none)
+      == (least_length(board, leg.from, leg.to, c => capacities[c] >= leg.area) is not none)
   }
 }
 

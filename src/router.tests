@@ -1,5 +1,6 @@
 import json
 import ./audit
+import ./measures { least_length }
 import ./report { Report }
 import ./reservations { Segments, empty_segments }
 import ./samples {
@@ -22,7 +23,7 @@ fn has_no_half_route(board: Board, groups: [Group]) -> Bool {
   for number, group in groups {
     if not fills.any(fill => fill.shares.has(number)) { continue }
     for leg in group.legs {
-      length = samples.least_length(board, leg.from, leg.to, channel => {
+      length = least_length(board, leg.from, leg.to, channel => {
         fills[channel].share_of(number) >= leg.area
       })
 
@@ -149,7 +150,7 @@ test "given a round for each, every leg that would fit on the empty board has it
     _ = route_all(board, list, list.groups.size + 1)
     for number, group in list.groups {
       [leg] = group.legs else continue
-      length = samples.least_length(board, leg.from, leg.to, c => capacities[c] >= leg.area)
+      length = least_length(board, leg.from, leg.to, c => capacities[c] >= leg.area)
       if (length else 0) > 0 { expect Segments.add(group: number) returned true }
     }
   }
@@ -209,7 +210,7 @@ test "what's printed passes the audit, and a leg is only given up if no way has 
   for i, wire in list.wires {
     legs = list.groups[wire.group].legs
     if printed.wires[i] is :routed(_) or legs.size > 1 { continue }
-    expect samples.least_length(board, wire.from, wire.to, channel => {
+    expect least_length(board, wire.from, wire.to, channel => {
       printed.channels[channel].fill + legs[0].area <= capacities[channel]
     }) is none
   }

@@ -1,6 +1,7 @@
 // Boards, wire lists and earlier reports for the tests.
 import ./board { Board }
 import ./earlier { Earlier }
+import ./measures { least_length }
 import ./wires { Leg, Limit, WireList }
 
 // Returns a board file. Each channel is written as in "a0 b0 10", which joins those pegs and has a
@@ -105,22 +106,6 @@ pub fn grid_wires_of(board: Board, wires: [GridWire]) -> WireList {
     group = if wire.group is :alone { "" } else { wire.group.name }
     "w{i},{board.pegs[wire.from].name},{board.pegs[wire.to].name},{wire.gauge},{group}"
   }))
-}
-
-// The length of a shortest way between two pegs over the open channels, worked out the slow way.
-pub fn least_length(board: Board, from: Size, to: Size, is_open: fn(Size) -> Bool) -> Int? {
-  var lengths = Map<Size, Int>.of_pairs([(from, 0)])
-  for _ in 0..board.pegs.size {
-    for number, channel in board.channels {
-      if not is_open(number) { continue }
-      for (a, b) in [(channel.from, channel.to), (channel.to, channel.from)] {
-        length = (lengths.get(a) else continue) + Int(channel.length)
-        lengths[b] = min(length, lengths.get(b) else length)
-      }
-    }
-  }
-
-  lengths.get(to)
 }
 
 // How much longer than its shortest path a wire may be, in hundredths of a millimetre.

@@ -1,4 +1,5 @@
-import ./samples { GridCapacities, GridPeg, board_of, grid_of, least_length }
+import ./measures { least_length, length_of }
+import ./samples { GridCapacities, GridPeg, board_of, grid_of }
 
 // In these tests, a channel is closed if its capacity is below 3.
 fn is_open(board: Board, channel: Size) -> Bool { board.channels[channel].capacity >= 3 }
@@ -38,7 +39,7 @@ test "it agrees with a slow search" (capacities: GridCapacities, from: GridPeg, 
   least = least_length(board, from, to, channel => is_open(board, channel))
   match find(board, from, to) {
     :found(route) => {
-      expect least == route.channels.sum(channel => Int(board.channels[channel].length))
+      expect least == length_of(board, route.channels)
       expect route.pegs.first() == from and route.pegs.last() == to
       expect route.channels.all(channel => is_open(board, channel))
     }

@@ -1,13 +1,9 @@
+import ./measures { complaint }
 import ./samples { board_of }
 
 const header = "wire,from,to,gauge,group\n"
 
 fn parse(text: Str) -> WireList { WireList.parse(text, board_of(["a0 b0 9", "b0 c0 9"])) }
-
-fn complaint(text: Str) -> Text {
-  _ = parse(text) catch e { return e.message.unquoted() }
-  "no complaint"
-}
 
 test "a group's wires share a leg if they join the same pegs, either way round" {
   list = parse(header + "w,a0,b0,1,g\nx,a0,c0,2,g\ny,a0,b0,3,h\nz, b0 ,a0,4, g\n")
@@ -33,12 +29,13 @@ test "spaces of any kind around a cell are dropped" {
   }
 
   expect parse(padded) == parse(header + rows.join("\n"))
-  expect complaint("{header}{space},a0,b0,1,\n").contains("can't be blank")
+  expect complaint(parse, "{header}{space},a0,b0,1,\n").contains("can't be blank")
 }
 
 test "a wire's name that's blank is refused, with its line if it has only plain spaces and tabs" {
-  expect complaint("{header}{each("", " ", " \t")},a0,b0,1,\n").contains("be blank, on line 2")
-  expect complaint("{header} \u{a0},a0,b0,1,\n") == "a wire's name can't be blank"
+  expect complaint(parse, "{header}{each("", " ", " \t")},a0,b0,1,\n")
+    .contains("be blank, on line 2")
+  expect complaint(parse, "{header} \u{a0},a0,b0,1,\n") == "a wire's name can't be blank"
 }
 
 test "a no-break space neither splits a group nor makes one" {
@@ -53,17 +50,17 @@ test "a list may have no wires, extra columns, and its columns in any order" {
 }
 
 test "a list with a mistake is refused" {
-  expect complaint(header + "w,a0,b0,1,\nw,a0,b0,1,\n") == "wire w: it's listed twice"
-  expect complaint(header + "w,z,b0,1,\n") == "wire w: the board has no peg z"
-  expect complaint(header + "w,a0,z,1,\n") == "wire w: the board has no peg z"
-  expect complaint(header + "w,a0,b0,10,\n") == "wire w: the board has no gauge 10"
-  expect complaint(header + ",a0,b0,1,\n").contains("line 2")
-  expect complaint(header + "w,a0,b0\n").contains("line 2")
-  expect complaint("wire,from,to,gauge\nw,a0,b0,1\n").contains("group")
+  expect complaint(parse, header + "w,a0,b0,1,\nw,a0,b0,1,\n") == "wire w: it's listed twice"
+  expect complaint(parse, header + "w,z,b0,1,\n") == "wire w: the board has no peg z"
+  expect complaint(parse, header + "w,a0,z,1,\n") == "wire w: the board has no peg z"
+  expect complaint(parse, header + "w,a0,b0,10,\n") == "wire w: the board has no gauge 10"
+  expect complaint(parse, header + ",a0,b0,1,\n").contains("line 2")
+  expect complaint(parse, header + "w,a0,b0\n").contains("line 2")
+  expect complaint(parse, "wire,from,to,gauge\nw,a0,b0,1\n").contains("group")
 }
 
 test "a file that was cut off before its first wire isn't taken for an empty list" {
-  expect complaint(each("", "wire,fr")) != "no complaint"
+  expect complaint(parse, each("", "wire,fr")) != "no complaint"
 }
 
 const limits_header = "wire,from,to,gauge,group,max_length\n"
@@ -111,7 +108,7 @@ test "any other limit is refused, and the message names the wire" {
     "1.\u{661}",
   )
 
-  expect complaint("{limits_header}v,a0,b0,1,,5\nstub,a0,b0,1,,\"{cell}\"\n")
+  expect complaint(parse, "{limits_header}v,a0,b0,1,,5\nstub,a0,b0,1,,\"{cell}\"\n")
     .starts_with("wire stub: max_length ")
 }
 
@@ -195,12 +192,13 @@ test "spaces and invisible characters around the headings change nothing" (
   padded = List.filled_by(10, i => paddings[i].around(headings[i])).join(",")
   rows = "\nw,a0,b0,1,g,12.5,,,,\n,,,,,,,,,\nx,a0,c0,2,g,,red,7,,\n"
   expect parse(padded + rows) == parse(limits_header + "w,a0,b0,1,g,12.5\nx,a0,c0,2,g,\n")
-  expect complaint("{padded}{rows},a0,b0,1,,,,,,\n").contains("line {padded.count("\n") + 5}")
+  expect complaint(parse, "{padded}{rows},a0,b0,1,,,,,,\n")
+    .contains("line {padded.count("\n") + 5}")
 }
 
 test "neither of two columns with one heading is chosen over the other" (padding: Padding) {
   heading = each("group", "max_length")
-  expect complaint("wire,from,to,gauge,group,max_length,{padding.around(heading)}\n")
+  expect complaint(parse, "wire,from,to,gauge,group,max_length,{padding.around(heading)}\n")
     .contains("two columns have the same name")
 }
 
@@ -227,7 +225,7 @@ test "a column that looks as if it holds limits is read or refused, and any othe
   if heading.trim() == "max_length" {
     expect parse(text).wires[0].limit == 700
   } else {
-    expect complaint(text).contains(heading.trim().trim_prefix("\u{200b}"))
+    expect complaint(parse, text).contains(heading.trim().trim_prefix("\u{200b}"))
   }
 
   expect parse(list_with.replace("HEADING", padding.around(start))).wires[0].limit is none
@@ -252,7 +250,7 @@ test "quotes that reach over any rows, in any column, never cost a wire" (
 
   text = "\n" + lines.join(each("\n", "\r\n"))
   match dittos.find(true) {
-    some(first) => expect complaint(text).contains("line {first + 2}")
+    some(first) => expect complaint(parse, text).contains("line {first + 2}")
     none => expect parse(text).wires.size == 4
   }
 }
@@ -278,7 +276,7 @@ test "a note is refused just if it has a line break and four commas, and its row
     + "v,a0,b0,1,,\"a,b,\nc,d\",\"a,b,c,d,e\"\n\n"
     + "w,a0,b0,1,,\"a\nb\",\"{cell}\"\n"
   if (note.has(:lf) or note.has(:cr)) and note.count(part => part is :comma) + more_commas >= 4 {
-    expect complaint(text).contains("line 5")
+    expect complaint(parse, text).contains("line 5")
   } else {
     expect parse(text).wires.size == 2
   }
@@ -340,6 +338,6 @@ test "any other name is matched with its invisible characters and its accents as
   expect parse(
     header + "w,a0,b0,1,\nw\u{200b},a0,b0,1,\n\u{fc},a0,b0,1,\nu\u{308},a0,b0,1,\n"
   ).wires.map(wire => wire.name) == ["w", "w\u{200b}", "\u{fc}", "u\u{308}"]
-  expect complaint(header + "w,a0\u{200b},b0,1,\n").contains("no peg")
-  expect complaint("group,wire,from,to,gauge\n,w,a0,b0,1\u{200b}").contains("no gauge")
+  expect complaint(parse, header + "w,a0\u{200b},b0,1,\n").contains("no peg")
+  expect complaint(parse, "group,wire,from,to,gauge\n,w,a0,b0,1\u{200b}").contains("no gauge")
 }
