@@ -39,12 +39,18 @@ pub fn board_of(channels: [Text]) -> Board {
 // limits if its first row has a sixth cell.
 pub fn wire_file(rows: [Text]) -> Text {
   has_limits = rows.first() is some(row) and row.split(',').count() == 6
-  "wire,from,to,gauge,group{if has_limits { ",max_length" } else { "" }}\n{rows.join("\n")}"
+  "{if has_limits { limits_header } else { header }}{rows.join("\n")}"
 }
 
 pub fn wires_of(board: Board, rows: [Text]) -> WireList {
   WireList.parse(wire_file(rows), board) catch e { panic("a bad sample list: {e.message}") }
 }
+
+pub const header = "wire,from,to,gauge,group\n"
+pub const limits_header = "wire,from,to,gauge,group,max_length\n"
+
+// Reads a list that's written out whole, for a board with the pegs a0, b0 and c0.
+pub fn parse_list(text: Str) -> WireList { WireList.parse(text, board_of(["a0 b0 9", "b0 c0 9"])) }
 
 // Returns an earlier report. Each wire is written as its name and its pegs, as in "w a0 b0", and
 // one with no pegs is unrouted.
