@@ -68,23 +68,6 @@ pub fn earlier_of(routes: [Text]) -> Earlier {
   Earlier.parse(report_file(routes)) catch e { panic("a bad sample report: {e.message}") }
 }
 
-// Returns a board file and a wire list that take exactly this many rounds with one task. There are
-// that many ways between two pegs, each longer and tighter than the last, and each holds one wire.
-// The thickest wire comes last and only fits the first way. So each round moves one wire to the way
-// that's meant for it, and only the last routes more wires than the first did.
-pub fn cascade_files(rounds: Size) -> (Text, Text) {
-  require 2 <= rounds <= 26
-
-  var channels = List<Text>(), rows = List<Text>()
-  for way in 0..rounds {
-    (peg, size) = ("{Char('a' + u8(way))}1", 99 - way)
-    channels.extend(["a0 {peg} {size}", "{peg} a2 {size}"])
-    rows.push("w{way},a0,a2,{size},")
-  }
-
-  (board_file(channels, max_gauge: 99), wire_file(rows[1..] + rows[..1]))
-}
-
 // The channels of a board with three rows of three pegs, and two diagonals.
 pub const grid_channels: List<Text> = [
   "a0 b0", "b0 c0", "a1 b1", "b1 c1", "a2 b2", "b2 c2", "a0 a1", "a1 a2", "b0 b1", "b1 b2", "c0 c1",
