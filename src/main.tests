@@ -7,6 +7,8 @@ import ./fill { Fill }
 import ./report { BlockerEntry, Unrouted, WireEntry }
 import ./samples { board_file, board_of, placed_board_file, report_file, wire_file, wires_of }
 
+// ## Running the command
+
 // The files that the command is run on, which are called board, wires and old.
 data Case { board: Text, list: Text, old_report: Text? = none }
 
@@ -55,6 +57,8 @@ fn Case.is_refused(self, message: Str) {
   })
 }
 
+// ## Boards
+
 // A board whose gauges are 150 and 400.
 fn placed(pegs: [Text], channels: [Text]) -> Text { placed_board_file(pegs, channels, [150, 400]) }
 
@@ -78,6 +82,12 @@ fn kite(capacities: [Int]) -> Text {
 const snug: List<Int> = List.filled(7, 500)
 const roomy: List<Int> = List.filled(7, 1000)
 
+// A connector at A, and a group that goes from there to a lamp on either side.
+const fan: List<Text> = ["A 0 0", "B 200 25", "C 200 -25"]
+const lamps: List<Text> = ["left,A,B,400,lamps", "right,A,C,400,lamps"]
+
+// ## The report and the exit code
+
 test "it reports each wire's pegs from its own first end, and each channel's fill" with scenarios {
   Case {
     board: board_file(["a0 b0 5", "b0 c0 9"]),
@@ -97,6 +107,14 @@ test "it reports each wire's pegs from its own first end, and each channel's fil
         `,
       stderr: "formboard: 3 routed, 0 unrouted\n",
     }
+  })
+}
+
+test "an empty board and an empty list give an empty report" with scenarios {
+  Case { board: board_file([]), list: wire_file([]) }.set_up(() => {
+    run = run_command("board wires")
+    expect run.exit_code == 0
+    expect json.decode<Report>(run.stdout) == Report { wires: [], channels: [] }
   })
 }
 
@@ -142,20 +160,43 @@ test "it names every channel of the wall, with the room that's left in each" wit
   })
 }
 
-// A connector at A, and a group that goes from there to a lamp on either side.
-const fan: List<Text> = ["A 0 0", "B 200 25", "C 200 -25"]
-const lamps: List<Text> = ["left,A,B,400,lamps", "right,A,C,400,lamps"]
-
-test "a group leaves its connector in two directions, whatever joins its far ends" with scenarios {
-  channels: List<Text> = ["A B 500", "A C 500", "B C {each(0, 400, 1000)}"]
-  Case { board: placed(fan, channels), list: wire_file(lamps) }.gives(["A B", "A C"], [400, 400, 0])
+test "a reader that goes away ends the tool with 141" with scenarios {
+  Case { board: board_file(["a0 b0 5"]), list: wire_file([]) }.set_up(() => {
+    process = start_command("board wires")
+    process.close_output()
+    expect process.wait_for_exit(1m) == 141
+  })
 }
+
+test "a layout that breaks a rule is a crash, and not a report" {
+  board = board_of(["a0 b0 5"])
+  list = wires_of(board, ["w,a0,b0,2,"])
+  var layout = with Segments = reservations.empty_segments(board) {
+    router.route_all(board, list, 1)
+  }
+
+  expect audited_report(board, list, layout).unrouted_count() == 0
+
+  layout.fills[0] = Fill.new(5)  // The wire is routed, but its channel is empty.
+  sim.allow_panics(1)
+  expect tasks.isolated(() => audited_report(board, list, layout)) fails tasks.StopReport {
+    reason: :panic,
+    ..,
+  }
+}
+
+// ## A group travels together
 
 test "a group keeps to its trunk if that fits" with scenarios {
   Case { board: placed(fan, ["A B 800", "A C 500", "B C 1000"]), list: wire_file(lamps) }.gives(
     ["A B", "A B C"],
     [800, 0, 400],
   )
+}
+
+test "a group leaves its connector in two directions, whatever joins its far ends" with scenarios {
+  channels: List<Text> = ["A B 500", "A C 500", "B C {each(0, 400, 1000)}"]
+  Case { board: placed(fan, channels), list: wire_file(lamps) }.gives(["A B", "A C"], [400, 400, 0])
 }
 
 test "a group's wires may hang together by both channels and pegs" with scenarios {
@@ -178,15 +219,6 @@ test "a peg that a group's wires only pass ties them together" with scenarios {
   }.gives(["A M B", "C M D"], [400, 400, 400, 400, 0, 0])
 }
 
-test "a wire is ripped up for a group that leaves its connector in two directions" with scenarios {
-  Case {
-    board: placed(fan + [Text("D 100 100")], [
-      "A B 500", "A C 500", "B C 1000", "A D 150", "D B 150",
-    ]),
-    list: wire_file([Text("sense,A,B,150,")] + lamps),
-  }.gives(["A D B", "A B", "A C"], [400, 400, 0, 150, 150])
-}
-
 test "a group whose shortest paths don't touch is blocked where its trunk was" with scenarios {
   Case {
     board: placed(
@@ -204,6 +236,8 @@ test "a group whose shortest paths form a loop is blocked where its trunk was" w
   }.gives(List.filled(3, Text("no_room: A-B needs 800 of 500, B-C needs 800 of 500")), [0, 0, 0])
 }
 
+// ## Ripping up, and rounds
+
 test "the first round rips nothing up, and the second does" with scenarios {
   Case {
     board: board_file(["a0 b0 3", "a0 a1 2", "a1 b0 2"]),
@@ -214,6 +248,15 @@ test "the first round rips nothing up, and the second does" with scenarios {
     run = run_command("board wires --tasks 1 --rounds 2")
     expect run.exit_code == 0 and run.stdout.contains(`"wire":"thin","pegs":["a0","a1","b0"]`)
   })
+}
+
+test "a wire is ripped up for a group that leaves its connector in two directions" with scenarios {
+  Case {
+    board: placed(fan + [Text("D 100 100")], [
+      "A B 500", "A C 500", "B C 1000", "A D 150", "D B 150",
+    ]),
+    list: wire_file([Text("sense,A,B,150,")] + lamps),
+  }.gives(["A D B", "A B", "A C"], [400, 400, 0, 150, 150])
 }
 
 // A case that takes exactly this many rounds with one task. There are
@@ -258,28 +301,76 @@ test "of rounds that route as many wires, the first is reported" with scenarios 
   })
 }
 
-test "an empty board and an empty list give an empty report" with scenarios {
-  Case { board: board_file([]), list: wire_file([]) }.set_up(() => {
-    run = run_command("board wires")
-    expect run.exit_code == 0
-    expect json.decode<Report>(run.stdout) == Report { wires: [], channels: [] }
-  })
+// ## Limits
+
+test "a wire may be exactly as long as its limit, and a blank is no limit" with scenarios {
+  Case {
+    board: kite(roomy),
+    list: wire_file([
+      "exact,A,D,150,,125.29", "short,A,D,150,,125.28", "free,A,C,400,,", "jumper,E,E,150,,0",
+      "far,C,E,150,,1000000",
+    ]),
+  }.gives(["A D", "too_long: ", "A B C", "E", "C E"], [400, 400, 150, 0, 0, 0, 150])
 }
 
-test "a mistake names its file, and exits with 2" with scenarios {
-  Case { board: board_file(["a0 b0 5"]), list: wire_file(["w,a0,z9,1,"]) }.set_up(() => {
-    expect run_command("board wires") == CommandResult {
-      exit_code: 2,
-      stderr: "formboard: \"wires\": wire w: the board has no peg z9\n",
-    }
-
-    expect run_command("x wires")
-      == CommandResult { exit_code: 2, stderr: "formboard: \"x\": no such file or folder\n" }
-    expect run_command("wires board").exit_code == 2
-    expect run_command("board wires --tasks 0").stderr.contains("--tasks")
-    expect run_command("board wires --rounds 0").stderr.contains("--rounds")
-  })
+test "a wire that can't go around names the full channels of its shortest path" with scenarios {
+  Case {
+    board: kite([300, 399, 1000, 1000, 1000, 1000, 1000]),
+    list: wire_file(["supply,A,C,400,,233.45", "heater,C,A,400,,233.44", "pump,A,C,400,,199.9"]),
+  }.gives(
+    ["A D C", "too_long: A-B needs 400 of 300, B-C needs 400 of 399", "too_long: "],
+    [0, 0, 400, 400, 0, 0, 0],
+  )
 }
+
+test "a wire with a limit keeps the other reasons, if no way has room" with scenarios {
+  Case {
+    board: placed(
+      kite_pegs + [Text("F 300 0")],
+      kite_channels.map(ends => "{ends} {if ends.contains("E") { 100 } else { 1000 }}"),
+    ),
+    list: wire_file(["horn,A,E,150,,500", "tail,A,F,150,,10"]),
+  }.gives(
+    ["no_room: A-E needs 150 of 100, E-C needs 150 of 100", "not_connected: "],
+    [0, 0, 0, 0, 0, 0, 0],
+  )
+}
+
+test "a wire is ripped up for one that would be too long" with scenarios {
+  Case {
+    board: kite([150, 1000, 1000, 1000, 1000, 1000, 1000]),
+    list: wire_file(["lamp,A,C,150,,", "stub,A,B,150,,120"]),
+  }.gives(["A D C", "A B"], [150, 0, 150, 150, 0, 0, 0])
+}
+
+test "a wire follows its trunk only as far as its limit allows" with scenarios {
+  Case {
+    board: kite(roomy),
+    list: wire_file([
+      "left-feed,A,C,400,left,", "left-sense,A,D,150,left,160.81", "right-feed,A,C,400,right,",
+      "right-sense,A,D,150,right,160.82",
+    ]),
+  }.gives(["A B C", "A D", "A B C", "A B D"], [950, 800, 150, 0, 150, 0, 0])
+}
+
+test "a wire doesn't leave its group altogether to meet its limit" with scenarios {
+  Case {
+    board: placed(
+      ["A 0 0", "B 50 0", "C -50 40", "D 100 40"],
+      ["A B 2000", "C D 2000", "A C 2000", "B D 2000"],
+    ),
+    list: wire_file(["plus,A,B,150,pair,", "minus,C,D,150,pair,160"]),
+  }.gives(["too_long: ", "too_long: "], [0, 0, 0, 0])
+}
+
+test "an easy limit in a group's last row doesn't lose the group" with scenarios {
+  Case {
+    board: placed(["A 0 0", "B 100 0", "C 0 120"], ["A B 2000", "A C 2000", "B C 2000"]),
+    list: wire_file(["ab,A,B,150,lamps,", "ac,A,C,150,lamps,300", "bc,B,C,150,lamps,160"]),
+  }.gives(["A B", "A B C", "B C"], [300, 0, 300])
+}
+
+// ## --keep: which routes stay
 
 test "a wire that's kept stays on a detour, from its present first end" with scenarios {
   Case {
@@ -291,6 +382,136 @@ test "a wire that's kept stays on a detour, from its present first end" with sce
     expect run_command("board wires").stdout.contains(`"pegs":["a0","b0"]`)
   })
 }
+
+test "a wire moves if its old route doesn't stand, or no longer fits" with scenarios {
+  Case {
+    board: kite([500, 500, 500, 500, 500, 1000]),
+    list: wire_file([
+      "power,A,C,400,", "pump,A,C,400,", "lamp,A,E,150,", "horn,D,B,150,", "bell,E,A,150,",
+    ]),
+    old_report: report_file([
+      "pump A B C", "power A B C", "lamp A B C E", "horn D C", "bell E A B A",
+    ]),
+  }.gives(
+    ["A B C", "A D C", "A E", "D B", "E A"],
+    [400, 400, 400, 400, 150, 300],
+    ["pump moved", "lamp moved", "horn moved", "bell moved"],
+  )
+}
+
+test "a wire is moved or lost if its old route is longer than its present limit" with scenarios {
+  Case {
+    board: kite(roomy),
+    list: wire_file(["horn,A,C,150,,269.15", "lamp,A,C,150,,269.14", "fan,A,C,400,,150"]),
+    old_report: report_file(["horn A E C", "lamp A E C", "fan A B C"]),
+  }.gives(
+    ["A E C", "A B C", "too_long: "],
+    [150, 150, 0, 0, 0, 150, 150],
+    ["lamp moved", "fan lost"],
+  )
+}
+
+test "a group that has outgrown its old route is moved or lost as a whole" with scenarios {
+  Case {
+    board: kite([500, 500, 800, 800, 500, 300, 300]),
+    list: wire_file([
+      "feed,A,C,400,motor", "return,A,C,400,motor", "s1,E,C,150,sensor", "s2,E,C,150,sensor",
+      "s3,E,C,150,sensor",
+    ]),
+    old_report: report_file(["feed A B C", "s1 E C", "s2 E C"]),
+  }.gives(
+    List.filled(2, Text("A D C"))
+      + List.filled(3, Text("no_room: A-E needs 450 of 300, E-C needs 450 of 300")),
+    [0, 0, 800, 800, 0, 0, 0],
+    ["feed moved", "return added", "s1 lost", "s2 lost"],
+  )
+}
+
+test "an unchanged wire isn't lost to a new one, after a group that can never fit" with scenarios {
+  Case {
+    board: kite([600]),
+    list: wire_file(["new,A,B,400,", "feed,A,B,400,motor", "return,A,B,400,motor", "old,A,B,400,"]),
+    old_report: report_file(["feed A B", "old A B"]),
+  }.gives(
+    [
+      "no_room: A-B needs 400 of 200",
+      "no_room: A-B needs 800 of 200",
+      "no_room: A-B needs 800 of 200",
+      "A B",
+    ],
+    [400],
+    ["feed lost"],
+  )
+}
+
+test "a wire stays after two groups in turn have been taken up from its route" with scenarios {
+  Case {
+    board: kite([2000, 2000, 600, 600]),
+    list: wire_file([
+      "feed,A,C,400,motor", "return,A,C,400,motor", "fan,A,C,400,cooling", "pump,A,C,400,cooling",
+      "power,A,C,400,",
+    ]),
+    old_report: report_file(["feed A D C", "fan A D C", "power A D C"]),
+  }.gives(
+    ["A B C", "A B C", "A B C", "A B C", "A D C"],
+    [1600, 1600, 400, 400],
+    ["feed moved", "return added", "fan moved", "pump added"],
+  )
+}
+
+// ## --keep: new wires
+
+test "a new wire takes the room that's left, even if it's listed first" with scenarios {
+  Case {
+    board: kite(snug),
+    list: wire_file(["fan,A,C,400,", "power,A,C,400,", "lamp,A,C,150,", "sense,B,D,150,"]),
+    old_report: report_file([
+      "horn A E", "power A B C", "lamp C D A", "sense", "spare", "bell E C",
+    ]),
+  }.gives(
+    ["A E C", "A B C", "A D C", "B D"],
+    [400, 400, 150, 150, 150, 400, 400],
+    ["fan added", "sense added", "horn removed", "bell removed"],
+  )
+}
+
+test "a group's new wires follow its old route" with scenarios {
+  Case {
+    board: kite(snug),
+    list: wire_file(["tap,A,B,150,can", "can-high,A,C,150,can", "can-low,C,A,150,can"]),
+    old_report: report_file(["can-high A D C"]),
+  }.gives(["A D B", "A D C", "C D A"], [0, 0, 450, 300, 150, 0, 0], ["tap added", "can-low added"])
+}
+
+test "a group's new wire goes around a later group's old route" with scenarios {
+  Case {
+    board: kite(snug),
+    list: wire_file(["feed,A,B,150,motor", "brake,B,C,150,motor", "power,B,C,400,"]),
+    old_report: report_file(["feed A B", "power B C"]),
+  }.gives(["A B", "B D C", "B C"], [150, 400, 0, 150, 150, 0, 0], ["brake added"])
+}
+
+test "a wire that stays isn't ripped up for a new one" with scenarios {
+  Case {
+    board: kite([500, 500, 500, 500, 100, 500, 500]),
+    list: wire_file(["fan,A,D,400,", "power,A,C,400,"]),
+    old_report: report_file(["power A D C"]),
+  }.gives(
+    ["no_room: A-D needs 400 of 100, D-C needs 400 of 100, B-D needs 400 of 100", "A D C"],
+    [0, 0, 400, 400, 0, 0, 0],
+    [],
+  )
+}
+
+test "a wire that stays isn't ripped up for one that would be too long" with scenarios {
+  Case {
+    board: kite([200, 1000, 1000, 1000, 1000, 1000, 1000]),
+    list: wire_file(["lamp,A,C,150,,", "stub,A,B,150,,120"]),
+    old_report: report_file(["lamp A B C"]),
+  }.gives(["A B C", "too_long: A-B needs 150 of 50"], [150, 150, 0, 0, 0, 0, 0], [])
+}
+
+// ## --keep: the changes
 
 test "each kind of change is listed, in the list's order and then the old report's" with scenarios {
   rows: List<Text> = [
@@ -327,72 +548,6 @@ test "each kind of change is listed, in the list's order and then the old report
   })
 }
 
-test "a new wire takes the room that's left, even if it's listed first" with scenarios {
-  Case {
-    board: kite(snug),
-    list: wire_file(["fan,A,C,400,", "power,A,C,400,", "lamp,A,C,150,", "sense,B,D,150,"]),
-    old_report: report_file([
-      "horn A E", "power A B C", "lamp C D A", "sense", "spare", "bell E C",
-    ]),
-  }.gives(
-    ["A E C", "A B C", "A D C", "B D"],
-    [400, 400, 150, 150, 150, 400, 400],
-    ["fan added", "sense added", "horn removed", "bell removed"],
-  )
-}
-
-test "a wire that stays isn't ripped up for a new one" with scenarios {
-  Case {
-    board: kite([500, 500, 500, 500, 100, 500, 500]),
-    list: wire_file(["fan,A,D,400,", "power,A,C,400,"]),
-    old_report: report_file(["power A D C"]),
-  }.gives(
-    ["no_room: A-D needs 400 of 100, D-C needs 400 of 100, B-D needs 400 of 100", "A D C"],
-    [0, 0, 400, 400, 0, 0, 0],
-    [],
-  )
-}
-
-test "a wire moves if its old route doesn't stand, or no longer fits" with scenarios {
-  Case {
-    board: kite([500, 500, 500, 500, 500, 1000]),
-    list: wire_file([
-      "power,A,C,400,", "pump,A,C,400,", "lamp,A,E,150,", "horn,D,B,150,", "bell,E,A,150,",
-    ]),
-    old_report: report_file([
-      "pump A B C", "power A B C", "lamp A B C E", "horn D C", "bell E A B A",
-    ]),
-  }.gives(
-    ["A B C", "A D C", "A E", "D B", "E A"],
-    [400, 400, 400, 400, 150, 300],
-    ["pump moved", "lamp moved", "horn moved", "bell moved"],
-  )
-}
-
-test "a group's new wires follow its old route" with scenarios {
-  Case {
-    board: kite(snug),
-    list: wire_file(["tap,A,B,150,can", "can-high,A,C,150,can", "can-low,C,A,150,can"]),
-    old_report: report_file(["can-high A D C"]),
-  }.gives(["A D B", "A D C", "C D A"], [0, 0, 450, 300, 150, 0, 0], ["tap added", "can-low added"])
-}
-
-test "a group that has outgrown its old route is moved or lost as a whole" with scenarios {
-  Case {
-    board: kite([500, 500, 800, 800, 500, 300, 300]),
-    list: wire_file([
-      "feed,A,C,400,motor", "return,A,C,400,motor", "s1,E,C,150,sensor", "s2,E,C,150,sensor",
-      "s3,E,C,150,sensor",
-    ]),
-    old_report: report_file(["feed A B C", "s1 E C", "s2 E C"]),
-  }.gives(
-    List.filled(2, Text("A D C"))
-      + List.filled(3, Text("no_room: A-E needs 450 of 300, E-C needs 450 of 300")),
-    [0, 0, 800, 800, 0, 0, 0],
-    ["feed moved", "return added", "s1 lost", "s2 lost"],
-  )
-}
-
 test "a wire that's routed afresh onto its old pegs hasn't changed" with scenarios {
   Case {
     board: kite(snug),
@@ -401,161 +556,7 @@ test "a wire that's routed afresh onto its old pegs hasn't changed" with scenari
   }.gives(["A B C", "A B C"], [300, 300, 0, 0, 0, 0, 0], ["can-high moved"])
 }
 
-test "a group's new wire goes around a later group's old route" with scenarios {
-  Case {
-    board: kite(snug),
-    list: wire_file(["feed,A,B,150,motor", "brake,B,C,150,motor", "power,B,C,400,"]),
-    old_report: report_file(["feed A B", "power B C"]),
-  }.gives(["A B", "B D C", "B C"], [150, 400, 0, 150, 150, 0, 0], ["brake added"])
-}
-
-test "an unchanged wire isn't lost to a new one, after a group that can never fit" with scenarios {
-  Case {
-    board: kite([600]),
-    list: wire_file(["new,A,B,400,", "feed,A,B,400,motor", "return,A,B,400,motor", "old,A,B,400,"]),
-    old_report: report_file(["feed A B", "old A B"]),
-  }.gives(
-    [
-      "no_room: A-B needs 400 of 200",
-      "no_room: A-B needs 800 of 200",
-      "no_room: A-B needs 800 of 200",
-      "A B",
-    ],
-    [400],
-    ["feed lost"],
-  )
-}
-
-test "a wire stays after two groups in turn have been taken up from its route" with scenarios {
-  Case {
-    board: kite([2000, 2000, 600, 600]),
-    list: wire_file([
-      "feed,A,C,400,motor", "return,A,C,400,motor", "fan,A,C,400,cooling", "pump,A,C,400,cooling",
-      "power,A,C,400,",
-    ]),
-    old_report: report_file(["feed A D C", "fan A D C", "power A D C"]),
-  }.gives(
-    ["A B C", "A B C", "A B C", "A B C", "A D C"],
-    [1600, 1600, 400, 400],
-    ["feed moved", "return added", "fan moved", "pump added"],
-  )
-}
-
-test "a mistake in the old report names its file, and exits with 2" with scenarios {
-  Case {
-    board: board_file(["a0 b0 5"]),
-    list: wire_file([]),
-    old_report: report_file(["w a0", "horn a0 b0", "horn"]),
-  }.set_up(() => {
-    expect run_command("board wires --keep old") == CommandResult {
-      exit_code: 2,
-      stderr: "formboard: \"old\": wire horn: it's listed twice\n",
-    }
-
-    expect run_command("board wires --keep x")
-      == CommandResult { exit_code: 2, stderr: "formboard: \"x\": no such file or folder\n" }
-
-    run = run_command("board wires --keep board")
-    expect run.exit_code == 2 and run.stdout.is_empty() and run.stderr.contains("wires")
-  })
-}
-
-test "a wire may be exactly as long as its limit, and a blank is no limit" with scenarios {
-  Case {
-    board: kite(roomy),
-    list: wire_file([
-      "exact,A,D,150,,125.29", "short,A,D,150,,125.28", "free,A,C,400,,", "jumper,E,E,150,,0",
-      "far,C,E,150,,1000000",
-    ]),
-  }.gives(["A D", "too_long: ", "A B C", "E", "C E"], [400, 400, 150, 0, 0, 0, 150])
-}
-
-test "a wire that can't go around names the full channels of its shortest path" with scenarios {
-  Case {
-    board: kite([300, 399, 1000, 1000, 1000, 1000, 1000]),
-    list: wire_file(["supply,A,C,400,,233.45", "heater,C,A,400,,233.44", "pump,A,C,400,,199.9"]),
-  }.gives(
-    ["A D C", "too_long: A-B needs 400 of 300, B-C needs 400 of 399", "too_long: "],
-    [0, 0, 400, 400, 0, 0, 0],
-  )
-}
-
-test "a wire is ripped up for one that would be too long" with scenarios {
-  Case {
-    board: kite([150, 1000, 1000, 1000, 1000, 1000, 1000]),
-    list: wire_file(["lamp,A,C,150,,", "stub,A,B,150,,120"]),
-  }.gives(["A D C", "A B"], [150, 0, 150, 150, 0, 0, 0])
-}
-
-test "a wire follows its trunk only as far as its limit allows" with scenarios {
-  Case {
-    board: kite(roomy),
-    list: wire_file([
-      "left-feed,A,C,400,left,", "left-sense,A,D,150,left,160.81", "right-feed,A,C,400,right,",
-      "right-sense,A,D,150,right,160.82",
-    ]),
-  }.gives(["A B C", "A D", "A B C", "A B D"], [950, 800, 150, 0, 150, 0, 0])
-}
-
-test "a wire with a limit keeps the other reasons, if no way has room" with scenarios {
-  Case {
-    board: placed(
-      kite_pegs + [Text("F 300 0")],
-      kite_channels.map(ends => "{ends} {if ends.contains("E") { 100 } else { 1000 }}"),
-    ),
-    list: wire_file(["horn,A,E,150,,500", "tail,A,F,150,,10"]),
-  }.gives(
-    ["no_room: A-E needs 150 of 100, E-C needs 150 of 100", "not_connected: "],
-    [0, 0, 0, 0, 0, 0, 0],
-  )
-}
-
-test "a wire is moved or lost if its old route is longer than its present limit" with scenarios {
-  Case {
-    board: kite(roomy),
-    list: wire_file(["horn,A,C,150,,269.15", "lamp,A,C,150,,269.14", "fan,A,C,400,,150"]),
-    old_report: report_file(["horn A E C", "lamp A E C", "fan A B C"]),
-  }.gives(
-    ["A E C", "A B C", "too_long: "],
-    [150, 150, 0, 0, 0, 150, 150],
-    ["lamp moved", "fan lost"],
-  )
-}
-
-test "a wire that stays isn't ripped up for one that would be too long" with scenarios {
-  Case {
-    board: kite([200, 1000, 1000, 1000, 1000, 1000, 1000]),
-    list: wire_file(["lamp,A,C,150,,", "stub,A,B,150,,120"]),
-    old_report: report_file(["lamp A B C"]),
-  }.gives(["A B C", "too_long: A-B needs 150 of 50"], [150, 150, 0, 0, 0, 0, 0], [])
-}
-
-test "an easy limit in a group's last row doesn't lose the group" with scenarios {
-  Case {
-    board: placed(["A 0 0", "B 100 0", "C 0 120"], ["A B 2000", "A C 2000", "B C 2000"]),
-    list: wire_file(["ab,A,B,150,lamps,", "ac,A,C,150,lamps,300", "bc,B,C,150,lamps,160"]),
-  }.gives(["A B", "A B C", "B C"], [300, 0, 300])
-}
-
-test "a wire doesn't leave its group altogether to meet its limit" with scenarios {
-  Case {
-    board: placed(
-      ["A 0 0", "B 50 0", "C -50 40", "D 100 40"],
-      ["A B 2000", "C D 2000", "A C 2000", "B D 2000"],
-    ),
-    list: wire_file(["plus,A,B,150,pair,", "minus,C,D,150,pair,160"]),
-  }.gives(["too_long: ", "too_long: "], [0, 0, 0, 0])
-}
-
-test "a limit that can't be read names its wire, and exits with 2" with scenarios {
-  Case {
-    board: board_file(["a0 b0 5"]),
-    list: wire_file(["lamp,a0,b0,1,,250.5", "stub,a0,b0,1,,120.125"]),
-  }.is_refused(
-    "\"wires\": wire stub: max_length 120.125 isn't a number from 0 to 1000000 with at most two "
-      + "decimal places"
-  )
-}
+// ## The list as people write it
 
 test "a limit holds although its heading has a no-break space beside it" with scenarios {
   Case {
@@ -584,16 +585,6 @@ test "beside max_length, a heading that's nearly the same is an extra column" wi
   }.gives(["too_long: A1-B1 needs 400 of 0", "A1 B1", "A1 B1"], [300, 0, 0, 0])
 }
 
-test "a list whose ditto marks would swallow a wire is refused" with scenarios {
-  Case {
-    board: example_board(),
-    list: "wire,from,to,gauge,group,note\na,A1,A2,150,,red\nb,A1,A2,150,,\"\nc,A1,B1,150,,\"\n",
-  }.is_refused(
-    "\"wires\": the row that begins on line 3 has a cell with a line break and four or more "
-      + "commas, so its quotes may have swallowed another row"
-  )
-}
-
 test "a zero-width space after a group's name doesn't split a pair" with scenarios {
   Case {
     board: example_board(),
@@ -615,29 +606,60 @@ test "names that look the same are one group, and one that can't be seen is none
   }.gives(["A D C", "A D C", "A D C", "A D C", "A B C", "A D C"], [150, 150, 750, 750])
 }
 
-test "a reader that goes away ends the tool with 141" with scenarios {
-  Case { board: board_file(["a0 b0 5"]), list: wire_file([]) }.set_up(() => {
-    process = start_command("board wires")
-    process.close_output()
-    expect process.wait_for_exit(1m) == 141
+test "a list whose ditto marks would swallow a wire is refused" with scenarios {
+  Case {
+    board: example_board(),
+    list: "wire,from,to,gauge,group,note\na,A1,A2,150,,red\nb,A1,A2,150,,\"\nc,A1,B1,150,,\"\n",
+  }.is_refused(
+    "\"wires\": the row that begins on line 3 has a cell with a line break and four or more "
+      + "commas, so its quotes may have swallowed another row"
+  )
+}
+
+// ## Mistakes in the input
+
+test "a mistake names its file, and exits with 2" with scenarios {
+  Case { board: board_file(["a0 b0 5"]), list: wire_file(["w,a0,z9,1,"]) }.set_up(() => {
+    expect run_command("board wires") == CommandResult {
+      exit_code: 2,
+      stderr: "formboard: \"wires\": wire w: the board has no peg z9\n",
+    }
+
+    expect run_command("x wires")
+      == CommandResult { exit_code: 2, stderr: "formboard: \"x\": no such file or folder\n" }
+    expect run_command("wires board").exit_code == 2
+    expect run_command("board wires --tasks 0").stderr.contains("--tasks")
+    expect run_command("board wires --rounds 0").stderr.contains("--rounds")
   })
 }
 
-test "a layout that breaks a rule is a crash, and not a report" {
-  board = board_of(["a0 b0 5"])
-  list = wires_of(board, ["w,a0,b0,2,"])
-  var layout = with Segments = reservations.empty_segments(board) {
-    router.route_all(board, list, 1)
-  }
+test "a limit that can't be read names its wire, and exits with 2" with scenarios {
+  Case {
+    board: board_file(["a0 b0 5"]),
+    list: wire_file(["lamp,a0,b0,1,,250.5", "stub,a0,b0,1,,120.125"]),
+  }.is_refused(
+    "\"wires\": wire stub: max_length 120.125 isn't a number from 0 to 1000000 with at most two "
+      + "decimal places"
+  )
+}
 
-  expect audited_report(board, list, layout).unrouted_count() == 0
+test "a mistake in the old report names its file, and exits with 2" with scenarios {
+  Case {
+    board: board_file(["a0 b0 5"]),
+    list: wire_file([]),
+    old_report: report_file(["w a0", "horn a0 b0", "horn"]),
+  }.set_up(() => {
+    expect run_command("board wires --keep old") == CommandResult {
+      exit_code: 2,
+      stderr: "formboard: \"old\": wire horn: it's listed twice\n",
+    }
 
-  layout.fills[0] = Fill.new(5)  // The wire is routed, but its channel is empty.
-  sim.allow_panics(1)
-  expect tasks.isolated(() => audited_report(board, list, layout)) fails tasks.StopReport {
-    reason: :panic,
-    ..,
-  }
+    expect run_command("board wires --keep x")
+      == CommandResult { exit_code: 2, stderr: "formboard: \"x\": no such file or folder\n" }
+
+    run = run_command("board wires --keep board")
+    expect run.exit_code == 2 and run.stdout.is_empty() and run.stderr.contains("wires")
+  })
 }
 
 // Changes one byte of a valid file, or cuts the file off there.
