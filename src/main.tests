@@ -27,9 +27,16 @@ fn Case.set_up(self, scene: fn()) {
 
 // Runs the command with one task, and with `--keep` if there's an old report. It compares each
 // wire's outcome, each channel's fill, the changes and the exit code.
-fn Case.gives(self, outcomes: [Text], fills: [Int], changes: List<Text>? = none) {
+fn Case.gives(
+  self,
+  outcomes: [Text],
+  fills: [Int],
+  changes: List<Text>? = none,
+  options: Str = "",
+) {
+  keep = if @old_report is none { "" } else { "--keep old" }
   @set_up(() => {
-    run = run_command("board wires --tasks 1{if @old_report is none { "" } else { " --keep old" }}")
+    run = run_command("board wires --tasks 1 {keep} {options}")
     printed = json.decode<Report>(run.stdout)
     expect printed.wires.map(entry => outcome_of(entry)) == outcomes
     expect printed.channels.map(channel => channel.fill) == fills
@@ -250,6 +257,25 @@ test "the first round rips nothing up, and the second does" with scenarios {
   })
 }
 
+test "with one round, the wire that's listed first keeps the room" with scenarios {
+  Case {
+    board: kite([400, 400, 150, 150]),
+    list: wire_file(["lamp,A,C,150,", "power,A,C,400,"]),
+  }.gives(
+    ["A B C", "no_room: A-B needs 400 of 250, A-D needs 400 of 150"],
+    [150, 150, 0, 0],
+    options: "--rounds 1",
+  )
+}
+
+test "of two wires that are in the way, the one with the longer detour is ripped up"
+    with scenarios {
+  Case {
+    board: placed(kite_pegs, ["A B 550", "B C 150", "D C 150", "B D 150", "A E 150", "E C 150"]),
+    list: wire_file(["near,A,B,150,", "bent,A,D,150,", "power,A,B,400,"]),
+  }.gives(["A B", "A E C D", "A B"], [550, 0, 150, 0, 150, 150], options: "--rounds 2")
+}
+
 test "a wire is ripped up for a group that leaves its connector in two directions" with scenarios {
   Case {
     board: placed(fan + [Text("D 100 100")], [
@@ -291,6 +317,13 @@ test "it tries 20 rounds by default" with scenarios {
   cascade(rounds).set_up(() => {
     expect run_command("board wires --tasks 1").exit_code == exit_code
   })
+}
+
+test "a last round that routes fewer wires isn't the one that's reported" with scenarios {
+  Case {
+    board: kite([400]),
+    list: wire_file(["can-high,A,B,150,can", "can-low,A,B,150,can", "power,A,B,400,"]),
+  }.gives(["A B", "A B", "no_room: A-B needs 400 of 100"], [300], options: "--rounds 2")
 }
 
 test "of rounds that route as many wires, the first is reported" with scenarios {
@@ -353,6 +386,13 @@ test "a wire follows its trunk only as far as its limit allows" with scenarios {
   }.gives(["A B C", "A D", "A B C", "A B D"], [950, 800, 150, 0, 150, 0, 0])
 }
 
+test "a wire with a limit may use a channel that's too tight for its whole group" with scenarios {
+  Case {
+    board: kite([500, 1000, 1000, 1000, 1000]),
+    list: wire_file(["feed,A,C,400,motor,", "sense,A,B,150,motor,100"]),
+  }.gives(["A D C", "A B"], [150, 0, 400, 400, 0])
+}
+
 test "a wire doesn't leave its group altogether to meet its limit" with scenarios {
   Case {
     board: placed(
@@ -368,6 +408,16 @@ test "an easy limit in a group's last row doesn't lose the group" with scenarios
     board: placed(["A 0 0", "B 100 0", "C 0 120"], ["A B 2000", "A C 2000", "B C 2000"]),
     list: wire_file(["ab,A,B,150,lamps,", "ac,A,C,150,lamps,300", "bc,B,C,150,lamps,160"]),
   }.gives(["A B", "A B C", "B C"], [300, 0, 300])
+}
+
+test "wires with the same ends go by the least of their limits, whichever row has it"
+    with scenarios {
+  Case {
+    board: placed(["A 0 0", "B 100 0", "C 0 120"], ["A B 2000", "A C 2000", "B C 2000"]),
+    list: wire_file([
+      "ab,A,B,150,lamps,", "ac,A,C,150,lamps,300", "bc,B,C,150,lamps,", "cb,C,B,150,lamps,160",
+    ]),
+  }.gives(["A B", "A B C", "B C", "C B"], [300, 0, 450])
 }
 
 // ## --keep: which routes stay
@@ -483,6 +533,14 @@ test "a group's new wires follow its old route" with scenarios {
   }.gives(["A D B", "A D C", "C D A"], [0, 0, 450, 300, 150, 0, 0], ["tap added", "can-low added"])
 }
 
+test "a new wire that would be too long leaves its group's old route" with scenarios {
+  Case {
+    board: kite(roomy),
+    list: wire_file(["sense,A,D,150,motor,130", "feed,A,C,400,motor,"]),
+    old_report: report_file(["feed A E C"]),
+  }.gives(["A D", "A E C"], [0, 0, 150, 0, 0, 400, 400], ["sense added"])
+}
+
 test "a group's new wire goes around a later group's old route" with scenarios {
   Case {
     board: kite(snug),
@@ -558,6 +616,17 @@ test "a wire that's routed afresh onto its old pegs hasn't changed" with scenari
 
 // ## The list as people write it
 
+test "a spreadsheet's export is read, with its quotes, notes and empty rows" with scenarios {
+  Case {
+    board: kite([150, 1000, 1000, 1000]),
+    list: "\u{feff}\"group\",note,max_length,to,from,gauge,note,\"wire\"\r\n"
+      + "\u{a0}\"can\" ,\"12\"\" tail, red\",,C,A,150,,can-high\r\n"
+      + "can,,240,A,C,150,twisted, can-low\r\n"
+      + ",,,,,,,\r\n"
+      + ",,200,C,A,150,,horn\r\n",
+  }.gives(["A D C", "C D A", "A B C"], [150, 150, 300, 300])
+}
+
 test "a limit holds although its heading has a no-break space beside it" with scenarios {
   Case {
     board: example_board(),
@@ -631,6 +700,13 @@ test "a mistake names its file, and exits with 2" with scenarios {
     expect run_command("board wires --tasks 0").stderr.contains("--tasks")
     expect run_command("board wires --rounds 0").stderr.contains("--rounds")
   })
+}
+
+test "a board that lists a channel twice is refused" with scenarios {
+  Case {
+    board: placed(["A 0 0", "B 100 0"], ["A B 500", "B A 300"]),
+    list: wire_file(["horn,A,B,150,"]),
+  }.is_refused("\"board\": the channel from B to A: it's listed twice")
 }
 
 test "a limit that can't be read names its wire, and exits with 2" with scenarios {
