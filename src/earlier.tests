@@ -51,7 +51,7 @@ test "an old route is found either way round, and needn't be shortest" {
     == Route { pegs: [0, 1, 2, 3], channels: [0, 1, 2] }
 }
 
-test "an old route isn't found with other ends, a missing peg or channel, or a peg that's repeated" {
+test "an old route isn't found with other ends, a missing peg or channel, or a repeated peg" {
   route = each(
     "w",
     "x a0 a1",
